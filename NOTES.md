@@ -1,0 +1,18 @@
+# Notes
+
+## Open questions
+SPEC.md is silent on these, so each has a decision that the owner may want to change.
+
+- **Is a box's high edge inside it?** No. A box runs from `low` up to but not including `high`, as a cell does, and a point on that edge is refused.
+- **What is "best-balanced"?** The least difference between the weight on each side and that side's share by capacity. With unequal capacities, that isn't always the cut whose slower side finishes first.
+- **May a cell be empty?** Yes. A cut goes on the edge of its region if that balances better than any place inside, and a box may have fewer positions than workers.
+- **When is a cut "unbalanced"?** When one side has more than its share of the weight in the cut's own region, by more than a tolerance that the caller picks.
+
+## Rules that must always hold
+1. Every position in the box is in exactly one cell, even on a border, and no cell reaches outside the box.
+2. A point's owner is the worker whose cell it's in.
+3. A fresh cut crosses the longest side of its region, and no other position on that axis balances better.
+4. Rebalancing leaves a balanced cut where it is, and moves an unbalanced one no further than its best balance takes.
+5. Rebalancing lists exactly the points whose owner changed, each once, with its old and its new owner.
+6. Two workers are neighbors exactly when their cells touch.
+7. A call that's refused changes nothing.
