@@ -2,3 +2,9 @@
 // nudges the cuts as the points move.
 
 pub module
+
+import ./space
+
+pub type Weight = space.Weight
+pub type Point<n> = space.Point<n>
+pub type Region<n> = space.Region<n>

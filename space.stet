@@ -1,0 +1,62 @@
+// Points, boxes and the cuts that divide them, in n dimensions.
+
+pub type Weight = Int where it >= 0
+
+// A piece of work at a position. Its weight is how much work it is.
+pub data Point<n> { at: [Int; n], weight: Weight = 1 }
+
+// A box that runs from low up to, but not including, high on each axis. So two regions can share a
+// border without sharing a position.
+pub data Region<n> { low: [Int; n], high: [Int; n] }
+
+// A plane across one axis. What lies exactly on it counts as above it.
+pub data Cut<n> { axis: Size, position: Int } where axis < n
+
+pub fn Cut.has_below<n>(self, at: [Int; n]) -> Bool { at[@axis] < @position }
+
+pub fn Region.contains<n>(self, at: [Int; n]) -> Bool {
+  every axis in 0..n { @low[axis] <= at[axis] < @high[axis] }
+}
+
+pub fn Region.is_empty<n>(self) -> Bool {
+  any axis in 0..n { @high[axis] <= @low[axis] }
+}
+
+// Returns the axis of the longest side, or the first of them if several tie.
+pub fn longest_axis<n>(region: Region<n>) -> Size {
+  claim is_longest(region, result)
+
+  var longest: Size = 0
+  for axis in 1..n {
+    if side(region, axis) > side(region, longest) { longest = axis }
+  }
+
+  longest
+}
+
+// A side can be longer than the largest Int.
+pub fn side<n>(region: Region<n>, axis: Size) -> i128 {
+  require axis < n
+
+  i128(region.high[axis]) - region.low[axis]
+}
+
+// Returns the parts of a region below and above a cut. If the cut misses it, one part is empty.
+pub fn split<n>(region: Region<n>, cut: Cut<n>) -> (Region<n>, Region<n>) {
+  claim every at: [Int; n] {
+    result.0.contains(at) == (region.contains(at) and at[cut.axis] < cut.position)
+      and result.1.contains(at) == (region.contains(at) and at[cut.axis] >= cut.position)
+  }
+
+  border = max(region.low[cut.axis], min(cut.position, region.high[cut.axis]))
+  var below = region, above = region
+  below.high[cut.axis] = min(border, region.high[cut.axis])
+  above.low[cut.axis] = border
+  (below, above)
+}
+
+pub spec fn is_longest<n>(region: Region<n>, axis: Int) -> Bool {
+  0 <= axis < n and every other in 0..n {
+    region.high[other] - region.low[other] <= region.high[axis] - region.low[axis]
+  }
+}
