@@ -52,3 +52,24 @@ fn histogram<n>(points: [Point<n>], axis: Size, start: Int, shift: Int) -> [Int;
 
   buckets
 }
+
+// The weight on each side of a coordinate, and the weightless gaps beside it. A cut anywhere from
+// gap_start to the coordinate has weight_before below it, and one after that, up to and including
+// gap_end, has weight_through.
+pub data Surroundings { weight_before: Int, weight_through: Int, gap_start: Int, gap_end: Int }
+
+pub fn surroundings<n>(points: [Point<n>], axis: Size, pivot: Int) -> Surroundings {
+  require axis < n
+
+  var weight_before = 0, weight_through = 0, gap_start = Int.min_value(), gap_end = Int.max_value()
+  for point in points {
+    if point.weight == 0 { continue }
+    x = point.at[axis]
+    weight_before += if x < pivot { point.weight } else { 0 }
+    weight_through += if x <= pivot { point.weight } else { 0 }
+    gap_start = max(gap_start, if x < pivot { x + 1 } else { Int.min_value() })
+    gap_end = min(gap_end, if x > pivot { x } else { Int.max_value() })
+  }
+
+  Surroundings { weight_before, weight_through, gap_start, gap_end }
+}
