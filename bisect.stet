@@ -3,8 +3,89 @@
 
 pub module
 
-import ./space
+import ./balance
+import ./space { Cut }
+import ./tree
 
 pub type Weight = space.Weight
 pub type Point<n> = space.Point<n>
 pub type Region<n> = space.Region<n>
+
+// How much work a worker can do, relative to the others.
+pub type Capacity = balance.Capacity
+
+// A worker is known by its position in the list of capacities.
+pub type Worker = Size
+
+pub type Problem = empty_box | no_capacity | too_much_capacity | too_much_weight | outside_box(Size)
+
+Problem is Shown {
+  fn text(self) -> Text {
+    match self {
+      :empty_box => "the box is empty, since high isn't above low on every axis"
+      :no_capacity => "no worker has any capacity"
+      :too_much_capacity => "the capacities add up to more than an Int holds"
+      :too_much_weight => "the weights add up to more than an Int holds"
+      :outside_box(index) =>
+        "point {index} is outside the box, which doesn't include its high edges"
+    }
+  }
+}
+
+// A box in n dimensions, divided into one cell for each worker. It doesn't keep the points.
+pub type Layout<n> {
+  pub readonly box: Region<n>,
+  pub readonly capacities: List<Capacity>,
+  cuts: List<Cut<n>>,
+} where capacities.size == cuts.size + 1
+
+// Divides the box among the workers, so that each one's weight follows its capacity.
+pub fn divide<n>(box: Region<n>, points: [Point<n>], capacities: [Capacity]) -> Layout<n>
+    fails Problem {
+  if box.is_empty() { fail :empty_box }
+  check_capacities(capacities)
+  check_points(box, points)
+  var scratch = copy points
+  Layout { box, capacities, cuts: tree.build(box, edit scratch, capacities) }
+}
+
+// Returns a worker's cell, which may be empty.
+pub fn Layout.cell<n>(self, worker: Worker) -> Region<n> {
+  require worker < @capacities.size
+
+  tree.cell(@cuts, @box, worker)
+}
+
+// Returns every worker's cell.
+pub fn Layout.cells<n>(self) -> List<Region<n>> {
+  List.filled_by(@capacities.size, worker => @cell(worker))
+}
+
+// Returns the worker whose cell has this position, or none if it's outside the box.
+pub fn Layout.owner<n>(self, at: [Int; n]) -> Worker? {
+  if @box.contains(at) { tree.owner(@cuts, at) } else { none }
+}
+
+// Returns the owner of each point.
+pub fn Layout.owners<n>(self, points: [Point<n>]) -> List<Worker> fails Problem {
+  var owners = List<Worker>()
+  for index, point in points { owners.push(@owner(point.at) else fail :outside_box(index)) }
+  owners
+}
+
+fn check_capacities(capacities: [Capacity]) fails Problem {
+  var total = 0
+  for capacity in capacities {
+    total = total.checked_add(capacity) else fail :too_much_capacity
+  }
+
+  if total == 0 { fail :no_capacity }
+}
+
+fn check_points<n>(box: Region<n>, points: [Point<n>]) fails Problem {
+  var total = 0
+  for index, point in points {
+    if not box.contains(point.at) { fail :outside_box(index) }
+    total = total.checked_add(point.weight) else fail :too_much_weight
+  }
+}

@@ -1,11 +1,17 @@
 // A generic function is proved for the sizes that the package calls it with. These calls have
 // everything proved in two and in three dimensions.
-import ./space { Cut, Region }
+import ./bisect { Capacity, Point, Region }
 
-pub fn split_2d(region: Region<2>, position: Int) -> (Region<2>, Region<2>) {
-  space.split(region, Cut<2> { axis: space.longest_axis(region), position })
+pub fn use_2d(box: Region<2>, points: [Point<2>], capacities: [Capacity]) {
+  use_everything(box, points, capacities)
 }
 
-pub fn split_3d(region: Region<3>, position: Int) -> (Region<3>, Region<3>) {
-  space.split(region, Cut<3> { axis: space.longest_axis(region), position })
+pub fn use_3d(box: Region<3>, points: [Point<3>], capacities: [Capacity]) {
+  use_everything(box, points, capacities)
+}
+
+fn use_everything<n>(box: Region<n>, points: [Point<n>], capacities: [Capacity]) {
+  layout = bisect.divide(box, points, capacities)
+  _ = layout.cells()
+  _ = layout.owners(points)
 }

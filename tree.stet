@@ -1,0 +1,72 @@
+// The tree of cuts, kept in a flat list. k workers have k - 1 cuts, and the root is the middle one.
+// The cuts before it divide the part below it among the first workers, and those after it divide
+// the part above among the rest. So a subtree is a slice, and cut i separates worker i from worker
+// i + 1.
+import ./balance { Capacity, Shares }
+import ./space { Cut, Point, Region }
+
+// Makes fresh cuts that divide a region and its points. It reorders the points.
+pub fn build<n>(
+  region: Region<n>,
+  edit points: [Point<n>],
+  capacities: [Capacity],
+) -> List<Cut<n>> {
+  if capacities.size <= 1 { return [] }
+
+  root = (capacities.size - 1) / 2
+  shares = shares_at(capacities, root)
+  axis = space.longest_axis(region)
+  preferred = balance.proportional_position(region, axis, shares)
+  cut = Cut<n> { axis, position: balance.best_position(points, axis, shares, preferred) }
+
+  (below, above) = space.split(region, cut)
+  count = partition(edit points, cut)
+  var cuts = build(below, edit points[..count], capacities[..=root])
+  cuts.push(cut)
+  cuts.append(build(above, edit points[count..], capacities[root + 1..]))
+  cuts
+}
+
+// Returns the worker that a position falls to.
+pub fn owner<n>(cuts: [Cut<n>], at: [Int; n]) -> Size {
+  var first: Size = 0, last = cuts.size
+  while first < last {
+    root = first + (last - first) / 2
+    if cuts[root].has_below(at) { last = root } else { first = root + 1 }
+  }
+
+  first
+}
+
+// Returns a worker's part of the region.
+pub fn cell<n>(cuts: [Cut<n>], region: Region<n>, worker: Size) -> Region<n> {
+  require worker <= cuts.size
+
+  if cuts.is_empty() { return region }
+  root = cuts.size / 2
+  (below, above) = space.split(region, cuts[root])
+  if worker <= root {
+    cell(cuts[..root], below, worker)
+  } else {
+    cell(cuts[root + 1..], above, worker - root - 1)
+  }
+}
+
+fn shares_at(capacities: [Capacity], root: Size) -> Shares {
+  require root < capacities.size
+
+  Shares { below: capacities[..=root].sum(), above: capacities[root + 1..].sum() }
+}
+
+// Moves the points that are below a cut to the front, and returns how many there are. It swaps
+// every point, since a branch here would be mispredicted half the time.
+fn partition<n>(edit points: [Point<n>], cut: Cut<n>) -> Size {
+  var count: Size = 0
+  for index in 0..points.size {
+    is_below = cut.has_below(points[index].at)
+    points.swap(count, index)
+    count += Int(is_below)
+  }
+
+  count
+}
