@@ -10,6 +10,7 @@ import ./tree
 pub type Weight = space.Weight
 pub type Point<n> = space.Point<n>
 pub type Region<n> = space.Region<n>
+pub type Contact = space.Contact
 
 // How much work a worker can do, relative to the others.
 pub type Capacity = balance.Capacity
@@ -59,6 +60,15 @@ pub fn Layout.cell<n>(self, worker: Worker) -> Region<n> {
 // Returns every worker's cell.
 pub fn Layout.cells<n>(self) -> List<Region<n>> {
   List.filled_by(@capacities.size, worker => @cell(worker))
+}
+
+// Returns the other workers whose cells touch this one's, in order.
+pub fn Layout.neighbors<n>(self, worker: Worker, contact: Contact = :face) -> List<Worker> {
+  require worker < @capacities.size
+
+  var found = List<Worker>()
+  tree.add_touching(@cuts, @box, 0, @cell(worker), contact, edit found)
+  found.filter(other => other != worker)
 }
 
 // Returns the worker whose cell has this position, or none if it's outside the box.

@@ -60,3 +60,21 @@ test "bad input is refused" {
   expect divide(field, [point(0, 0), point(100, 0)], [1]) fails :outside_box(1)
   expect divide(field, [], [1]).owners([point(0, 0), point(0, -1)]) fails :outside_box(1)
 }
+
+test "cells that meet at a corner are neighbors only if that's asked for" {
+  layout = divide(field, [], [1, 1, 1, 1])
+  expect layout.neighbors(0) == [1, 2] and layout.neighbors(3) == [1, 2]
+  expect layout.neighbors(0, :anywhere) == [1, 2, 3]
+}
+
+test "an empty cell has no neighbors, and doesn't keep others apart" {
+  layout = divide(field, [], [1, 0, 1])
+  expect layout.neighbors(1, each(:face, :anywhere)) == []
+  expect layout.neighbors(0) == [2] and layout.neighbors(2) == [0]
+}
+
+test "in three dimensions, an edge isn't a face" {
+  layout = divide(Region<3> { low: [0, 0, 0], high: [8, 8, 8] }, [], [1; 8])
+  expect layout.neighbors(0) == [1, 2, 4]
+  expect layout.neighbors(0, :anywhere) == [1, 2, 3, 4, 5, 6, 7]
+}

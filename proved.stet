@@ -13,5 +13,6 @@ pub fn use_3d(box: Region<3>, points: [Point<3>], capacities: [Capacity]) {
 fn use_everything<n>(box: Region<n>, points: [Point<n>], capacities: [Capacity]) {
   layout = bisect.divide(box, points, capacities)
   _ = layout.cells()
+  _ = layout.neighbors(0)
   _ = layout.owners(points)
 }

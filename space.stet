@@ -12,6 +12,10 @@ pub data Region<n> { low: [Int; n], high: [Int; n] }
 // A plane across one axis. What lies exactly on it counts as above it.
 pub data Cut<n> { axis: Size, position: Int } where axis < n
 
+// How two cells have to meet to count as neighbors: across a face, which in two dimensions is a
+// stretch of border, or anywhere at all, even at a corner.
+pub type Contact = face | anywhere
+
 pub fn Cut.has_below<n>(self, at: [Int; n]) -> Bool { at[@axis] < @position }
 
 pub fn Region.contains<n>(self, at: [Int; n]) -> Bool {
@@ -53,6 +57,25 @@ pub fn split<n>(region: Region<n>, cut: Cut<n>) -> (Region<n>, Region<n>) {
   below.high[cut.axis] = min(border, region.high[cut.axis])
   above.low[cut.axis] = border
   (below, above)
+}
+
+// Whether two regions overlap or are in contact. An empty one touches nothing.
+pub fn touches<n>(a: Region<n>, b: Region<n>, contact: Contact) -> Bool {
+  if a.is_empty() or b.is_empty() or are_apart(a, b) { return false }
+
+  match contact {
+    :anywhere => true
+    :face => any across in 0..n {
+      every axis in 0..n {
+        axis == across or (a.low[axis] < b.high[axis] and b.low[axis] < a.high[axis])
+      }
+    }
+  }
+}
+
+// Whether there's a gap between two regions.
+fn are_apart<n>(a: Region<n>, b: Region<n>) -> Bool {
+  any axis in 0..n { a.high[axis] < b.low[axis] or b.high[axis] < a.low[axis] }
 }
 
 pub spec fn is_longest<n>(region: Region<n>, axis: Int) -> Bool {

@@ -3,7 +3,7 @@
 // the part above among the rest. So a subtree is a slice, and cut i separates worker i from worker
 // i + 1.
 import ./balance { Capacity, Shares }
-import ./space { Cut, Point, Region }
+import ./space { Contact, Cut, Point, Region }
 
 // Makes fresh cuts that divide a region and its points. It reorders the points.
 pub fn build<n>(
@@ -50,6 +50,23 @@ pub fn cell<n>(cuts: [Cut<n>], region: Region<n>, worker: Size) -> Region<n> {
   } else {
     cell(cuts[root + 1..], above, worker - root - 1)
   }
+}
+
+// Adds the workers whose parts of the region touch the target, in order, numbering them from first.
+pub fn add_touching<n>(
+  cuts: [Cut<n>],
+  region: Region<n>,
+  first: Size,
+  target: Region<n>,
+  contact: Contact,
+  edit found: List<Size>,
+) {
+  if not space.touches(region, target, contact) { return }
+  if cuts.is_empty() { return found.push(first) }
+  root = cuts.size / 2
+  (below, above) = space.split(region, cuts[root])
+  add_touching(cuts[..root], below, first, target, contact, edit found)
+  add_touching(cuts[root + 1..], above, first + root + 1, target, contact, edit found)
 }
 
 fn shares_at(capacities: [Capacity], root: Size) -> Shares {
