@@ -1,8 +1,9 @@
 // Where one cut belongs. Shares are compared by cross-multiplying in i128, so nothing is rounded.
-import ./space { Point, Region }
+import ./space { Cut, Point, Region }
 import ./weights
 
 pub type Capacity = Int where it >= 0
+pub type Percent = Int where it >= 0
 
 // The total capacity of the workers on each side of a cut.
 pub data Shares { below: Capacity, above: Capacity }
@@ -26,6 +27,18 @@ pub fn best_position<n>(points: [Point<n>], axis: Size, shares: Shares, preferre
   first = if shortfall <= excess { near.gap_start } else { pivot + 1 }
   last = if excess <= shortfall { near.gap_end } else { pivot }
   preferred.clamp(first, last)
+}
+
+// Whether neither side of a cut is over its share of the weight by more than the tolerance.
+pub fn is_balanced<n>(points: [Point<n>], cut: Cut<n>, shares: Shares, tolerance: Percent) -> Bool {
+  total = points.sum(point => point.weight)
+  weight_below = points.sum(point => if cut.has_below(point.at) { point.weight } else { 0 })
+  excess = surplus(weight_below, total, shares)
+  heavier_share = i128(total) * if excess > 0 { shares.below } else { shares.above }
+
+  // An allowance that's too large for an i128 is more than any excess.
+  allowance = heavier_share.mul_div(tolerance, 100, :floor) else return true
+  excess.abs() <= allowance
 }
 
 // Returns how far the weight below a cut is over its share, times the capacity of both sides.

@@ -18,7 +18,19 @@ pub type Capacity = balance.Capacity
 // A worker is known by its position in the list of capacities.
 pub type Worker = Size
 
-pub type Problem = empty_box | no_capacity | too_much_capacity | too_much_weight | outside_box(Size)
+// How far over its share one side of a cut may be before the cut is moved.
+pub type Percent = balance.Percent
+
+// A point that has changed hands. It's known by its position in the list of points.
+pub data Migration { point: Size, from: Worker, to: Worker }
+
+pub type Problem =
+  | empty_box
+  | no_capacity
+  | too_much_capacity
+  | too_much_weight
+  | outside_box(Size)
+  | wrong_owner_count
 
 Problem is Shown {
   fn text(self) -> Text {
@@ -29,6 +41,7 @@ Problem is Shown {
       :too_much_weight => "the weights add up to more than an Int holds"
       :outside_box(index) =>
         "point {index} is outside the box, which doesn't include its high edges"
+      :wrong_owner_count => "there has to be one owner for each point"
     }
   }
 }
@@ -81,6 +94,47 @@ pub fn Layout.owners<n>(self, points: [Point<n>]) -> List<Worker> fails Problem 
   var owners = List<Worker>()
   for index, point in points { owners.push(@owner(point.at) else fail :outside_box(index)) }
   owners
+}
+
+// Moves the cuts that the points have put out of balance, brings the owners up to date, and returns
+// the points whose owner changed, in order. That includes those that crossed a cut by themselves.
+//
+// Points may come and go between calls, so long as each has its owner at the same index.
+pub fn Layout.rebalance<n>(
+  edit self,
+  points: [Point<n>],
+  edit owners: [Worker],
+  tolerance: Percent = 5,
+) -> List<Migration> fails Problem {
+  if owners.size != points.size { fail :wrong_owner_count }
+  check_points(@box, points)
+  var scratch = copy points
+  tree.shift(edit @cuts, edit scratch, @capacities, tolerance)
+  migrate(@cuts, points, edit owners)
+}
+
+// Brings the owners up to date and returns the changes, as rebalance does, but moves no cut. After
+// a new call of divide, this says how to get there from the old layout.
+pub fn Layout.reassign<n>(self, points: [Point<n>], edit owners: [Worker]) -> List<Migration>
+    fails Problem {
+  if owners.size != points.size { fail :wrong_owner_count }
+  check_points(@box, points)
+  migrate(@cuts, points, edit owners)
+}
+
+fn migrate<n>(cuts: [Cut<n>], points: [Point<n>], edit owners: [Worker]) -> List<Migration> {
+  require owners.size == points.size
+
+  var migrations = List<Migration>()
+  for index, point in points {
+    owner = tree.owner(cuts, point.at)
+    if owner != owners[index] {
+      migrations.push(Migration { point: index, from: owners[index], to: owner })
+      owners[index] = owner
+    }
+  }
+
+  migrations
 }
 
 fn check_capacities(capacities: [Capacity]) fails Problem {

@@ -78,3 +78,77 @@ test "in three dimensions, an edge isn't a face" {
   expect layout.neighbors(0) == [1, 2, 4]
   expect layout.neighbors(0, :anywhere) == [1, 2, 3, 4, 5, 6, 7]
 }
+
+test "only the unbalanced cut moves, and only as far as it has to" {
+  var points = [point(10, 10), point(10, 50), point(90, 10), point(90, 50)]
+  var layout = divide(field, points, [1, 1, 1, 1]), owners = layout.owners(points)
+  points[3] = point(90, 20)
+  expect layout.rebalance(points, edit owners) == []
+  expect layout.cells() == [
+    rectangle(0, 0, 50, 30),
+    rectangle(0, 30, 50, 60),
+    rectangle(50, 0, 100, 20),
+    rectangle(50, 20, 100, 60),
+  ]
+}
+
+test "a point that stands still migrates when a cut passes it" {
+  var points = [point(10, 0), point(40, 0), point(60, 0), point(90, 0)]
+  var layout = divide(field, points, [1, 1]), owners = layout.owners(points)
+  points[2] = point(20, 0)
+  expect layout.rebalance(points, edit owners)
+    == [Migration { point: 1, from: 0, to: 1 }, Migration { point: 2, from: 1, to: 0 }]
+  expect owners == [0, 1, 0, 1]
+}
+
+test "points that cross a balanced cut migrate" {
+  var layout = divide(field, [], [1, 1]), owners: List<Worker> = [0, 1]
+  expect layout.rebalance([point(50, 0), point(49, 0)], edit owners)
+    == [Migration { point: 0, from: 0, to: 1 }, Migration { point: 1, from: 1, to: 0 }]
+  expect layout.cell(0).high == [50, 60]
+}
+
+test "a side may be over its share by exactly the tolerance" {
+  points = [point(10, 0, 100), point(40, 0, 5), point(90, 0, 95)]
+  tolerance = each(4, 5, Int.max_value())
+  var layout = divide(field, [], [1, 1]), owners = layout.owners(points)
+  expect layout.rebalance(points, edit owners, tolerance).size == Int(tolerance == 4)
+}
+
+test "the largest tolerance allows the largest excess" {
+  half = Int.max_value() / 2
+  points = [point(10, 0, half), point(20, 0, half)]
+  var layout = divide(field, [], [half, half]), owners = layout.owners(points)
+  expect layout.rebalance(points, edit owners, Int.max_value()) == []
+}
+
+test "a cut that was passed by another comes back when it has work" {
+  var layout = divide(rectangle(0, 0, 100, 1), [], [1, 1, 1, 1])
+  points = [point(1, 0), point(2, 0), point(3, 0), point(4, 0)]
+  var owners = layout.owners(points)
+  _ = layout.rebalance(points, edit owners)
+  expect owners == [0, 1, 2, 3]
+  expect layout.cells().map(cell => cell.high[0]) == [2, 3, 4, 100]
+}
+
+test "reassigning lists the moves to a layout with fewer workers" {
+  points = [point(10, 0), point(40, 0), point(60, 0), point(90, 0)]
+  var owners: List<Worker> = [0, 0, 1, 2]
+  expect divide(field, points, [1, 1]).reassign(points, edit owners)
+    == [Migration { point: 3, from: 2, to: 1 }]
+}
+
+test "a refused call changes nothing" {
+  var layout = divide(field, [], [1, 1]), owners: List<Worker> = [1, 1]
+  cells = layout.cells()
+  strays = [point(1, 1), point(1, 60)]
+  expect layout.rebalance(strays, edit owners) fails :outside_box(1)
+  expect layout.reassign(strays, edit owners) fails :outside_box(1)
+  expect layout.rebalance([point(1, 1)], edit owners) fails :wrong_owner_count
+  expect layout.reassign([point(1, 1)], edit owners) fails :wrong_owner_count
+  expect layout.rebalance(
+    [point(1, 1, Int.max_value()), point(2, 2)],
+    edit owners,
+  ) fails :too_much_weight
+  expect owners == [1, 1] and layout.cells() == cells
+}

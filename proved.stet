@@ -11,8 +11,10 @@ pub fn use_3d(box: Region<3>, points: [Point<3>], capacities: [Capacity]) {
 }
 
 fn use_everything<n>(box: Region<n>, points: [Point<n>], capacities: [Capacity]) {
-  layout = bisect.divide(box, points, capacities)
+  var layout = bisect.divide(box, points, capacities)
   _ = layout.cells()
   _ = layout.neighbors(0)
-  _ = layout.owners(points)
+  var owners = layout.owners(points)
+  _ = layout.rebalance(points, edit owners)
+  _ = layout.reassign(points, edit owners)
 }

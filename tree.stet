@@ -2,7 +2,7 @@
 // The cuts before it divide the part below it among the first workers, and those after it divide
 // the part above among the rest. So a subtree is a slice, and cut i separates worker i from worker
 // i + 1.
-import ./balance { Capacity, Shares }
+import ./balance { Capacity, Percent, Shares }
 import ./space { Contact, Cut, Point, Region }
 
 // Makes fresh cuts that divide a region and its points. It reorders the points.
@@ -25,6 +25,31 @@ pub fn build<n>(
   cuts.push(cut)
   cuts.append(build(above, edit points[count..], capacities[root + 1..]))
   cuts
+}
+
+// Moves the unbalanced cuts, from the root down, so that each is judged by the points that it has
+// once those around it have moved. It reorders the points.
+//
+// A cut that another has passed stays where it is, outside its region, until it's unbalanced too.
+pub fn shift<n>(
+  edit cuts: [Cut<n>],
+  edit points: [Point<n>],
+  capacities: [Capacity],
+  tolerance: Percent,
+) {
+  require capacities.size == cuts.size + 1
+
+  if cuts.is_empty() { return }
+  root = cuts.size / 2
+  shares = shares_at(capacities, root)
+  cut = cuts[root]
+  if not balance.is_balanced(points, cut, shares, tolerance) {
+    cuts[root].position = balance.best_position(points, cut.axis, shares, cut.position)
+  }
+
+  count = partition(edit points, cuts[root])
+  shift(edit cuts[..root], edit points[..count], capacities[..=root], tolerance)
+  shift(edit cuts[root + 1..], edit points[count..], capacities[root + 1..], tolerance)
 }
 
 // Returns the worker that a position falls to.
