@@ -52,12 +52,14 @@ pub fn shift<n>(
   shift(edit cuts[root + 1..], edit points[count..], capacities[root + 1..], tolerance)
 }
 
-// Returns the worker that a position falls to.
+// Returns the worker that a position falls to. Each step is arithmetic, since a branch on the side
+// would be mispredicted half the time.
 pub fn owner<n>(cuts: [Cut<n>], at: [Int; n]) -> Size {
-  var first: Size = 0, last = cuts.size
-  while first < last {
-    root = first + (last - first) / 2
-    if cuts[root].has_below(at) { last = root } else { first = root + 1 }
+  var first: Size = 0, count = cuts.size
+  while count > 0 {
+    above = Int(not cuts[first + count / 2].has_below(at))
+    first += above * (count / 2 + 1)
+    count = (count - above) / 2
   }
 
   first

@@ -46,8 +46,10 @@ fn histogram<n>(points: [Point<n>], axis: Size, start: Int, shift: Int) -> [Int;
 
   var buckets = [0; bucket_count]
   for point in points {
-    bucket = (i128(point.at[axis]) - start) >> shift
-    if 0 <= bucket < bucket_count { buckets[Int(bucket)] += point.weight }
+    // The distance from start fits a u64. It wraps for a point before start, which is left out.
+    x = point.at[axis]
+    bucket = (u64.wrap(x) -% u64.wrap(start)) >> shift
+    if bucket < bucket_count and x >= start { buckets[Int(bucket)] += point.weight }
   }
 
   buckets
