@@ -1,0 +1,203 @@
+// Compares the package with a slow model, in boxes small enough to try every position. The model is
+// written from the rules in NOTES.md and README.md, and uses only the package's plain types.
+import arrays
+import bisect { Capacity, Layout, Migration, Point, Region }
+import random
+
+type Tree = worker(Int) | cut(Node)
+data Node { axis: Int, position: Int, below: Tree, above: Tree }
+
+// What one cut has to balance.
+data Task<n> { points: List<Point<n>>, axis: Int, capacity_below: Int, capacity_above: Int }
+
+fn task<n>(points: [Point<n>], axis: Int, capacities: [Capacity]) -> Task<n> {
+  half = capacities.size.ceil_div(2)
+  Task {
+    points,
+    axis,
+    capacity_below: capacities[..half].sum(),
+    capacity_above: capacities[half..].sum(),
+  }
+}
+
+fn Task.below<n>(self, position: Int) -> List<Point<n>> {
+  @points.filter(point => point.at[@axis] < position)
+}
+
+fn Task.above<n>(self, position: Int) -> List<Point<n>> {
+  @points.filter(point => point.at[@axis] >= position)
+}
+
+fn weight_of<n>(points: [Point<n>]) -> Int { points.sum(point => point.weight) }
+
+fn Task.best<n>(self, low: Int, high: Int, preferred: Int) -> Int {
+  capacity = @capacity_below + @capacity_above
+  positions = List.filled_by(high - low + 1, step => low + step)
+  positions.sorted_by(position => {
+    miss = weight_of(@below(position)) * capacity - weight_of(@points) * @capacity_below
+    (miss.abs(), (position - preferred).abs())
+  })[0]
+}
+
+fn Task.is_unbalanced<n>(self, position: Int, tolerance: Int) -> Bool {
+  capacity = @capacity_below + @capacity_above
+  allowed = weight_of(@points) * (100 + tolerance)
+  weight_of(@below(position)) * capacity * 100 > allowed * @capacity_below
+    or weight_of(@above(position)) * capacity * 100 > allowed * @capacity_above
+}
+
+fn Task.proportional<n>(self, low: Int, high: Int) -> Int {
+  if @capacity_below == 0 or low == high { return low }
+  if @capacity_above == 0 { return high }
+  part =
+    (high - low).mul_div(@capacity_below, @capacity_below + @capacity_above, :half_even) else never
+  low + part.clamp(1, max(high - low - 1, 1))
+}
+
+fn fresh<n>(region: Region<n>, points: [Point<n>], capacities: [Capacity], first: Int) -> Tree {
+  if capacities.size == 1 { return :worker(first) }
+  axis = List.filled_by(n, i => i).sorted_by(i => region.low[i] - region.high[i])[0]
+  (low, high) = (region.low[axis], region.high[axis])
+  job = task(points, axis, capacities)
+  position = job.best(low, high, job.proportional(low, high))
+  var lower = region, upper = region
+  lower.high[axis] = position
+  upper.low[axis] = position
+  half = capacities.size.ceil_div(2)
+  below = fresh(lower, job.below(position), capacities[..half], first)
+  above = fresh(upper, job.above(position), capacities[half..], first + half)
+  :cut(Node { axis, position, below, above })
+}
+
+fn shifted<n>(
+  tree: Tree,
+  box: Region<n>,
+  points: [Point<n>],
+  capacities: [Capacity],
+  tolerance: Int,
+) -> Tree {
+  :cut(node) = tree else return tree
+  job = task(points, node.axis, capacities)
+  position = if job.is_unbalanced(node.position, tolerance) {
+    job.best(box.low[node.axis], box.high[node.axis], node.position)
+  } else {
+    node.position
+  }
+
+  half = capacities.size.ceil_div(2)
+  below = shifted(node.below, box, job.below(position), capacities[..half], tolerance)
+  above = shifted(node.above, box, job.above(position), capacities[half..], tolerance)
+  :cut(Node { axis: node.axis, position, below, above })
+}
+
+fn owner_of<n>(tree: Tree, at: [Int; n]) -> Int {
+  match tree {
+    :worker(worker) => worker
+    :cut(node) => owner_of(if at[node.axis] < node.position { node.below } else { node.above }, at)
+  }
+}
+
+fn positions_in<n>(region: Region<n>) -> List<[Int; n]> {
+  var positions = [region.low].list()
+  for axis in 0..n {
+    positions = positions.flat_map(
+      start => List.filled_by(region.high[axis] - start[axis], step => {
+        var at = start
+        at[axis] += step
+        at
+      })
+    )
+  }
+
+  positions
+}
+
+fn expect_same<n>(layout: Layout<n>, model: Tree, box: Region<n>) {
+  cells = layout.cells()
+  positions = positions_in(box)
+  expect cells.sum(cell => positions_in(cell).size) == positions.size
+
+  var across_faces = cells.map(_ => Set<Int>()), anywhere = cells.map(_ => Set<Int>())
+  steps = positions_in(Region<n> { low: [-1; n], high: [2; n] })
+  for at in positions {
+    owner = owner_of(model, at)
+    expect layout.owner(at) == owner and cells[owner].contains(at)
+    for step in steps {
+      var next = copy at
+      for axis in 0..n { next[axis] += step[axis] }
+      other = owner_of(model, next)
+      if other == owner or not box.contains(next) { continue }
+      anywhere[owner].add(other)
+      if step.count(part => part != 0) == 1 { across_faces[owner].add(other) }
+    }
+  }
+
+  for worker in 0..cells.size {
+    expect layout.neighbors(worker) == across_faces[worker].keys().sorted()
+    expect layout.neighbors(worker, :anywhere) == anywhere[worker].keys().sorted()
+  }
+}
+
+fn scattered<n>(box: Region<n>, edit rng: random.Rng) -> Point<n> {
+  var at = box.low
+  for axis in 0..n { at[axis] += rng.below(box.high[axis] - box.low[axis]) }
+  Point { at, weight: rng.below(if rng.below(8) == 0 { 50 } else { 4 }) }
+}
+
+// Divides a random box, and then rebalances it as points move, arrive and leave.
+fn follow_model<n>(longest_side: Int, edit rng: random.Rng) {
+  low = arrays.map([0; n], _ => rng.below(9) - 6)
+  box = Region<n> { low, high: arrays.map(low, x => x + 1 + rng.below(longest_side)) }
+  var capacities: List<Capacity> = List.filled_by(1 + rng.below(11), _ => rng.below(5))
+  capacities[rng.below(capacities.size)] += 1
+  var points = List.filled_by(rng.below(30), _ => scattered(box, edit rng))
+  var layout = bisect.divide(box, points, capacities), model = fresh(box, points, capacities, 0)
+  var owners = layout.owners(points)
+  expect_same(layout, model, box)
+
+  for _ in 0..3 {
+    expect owners == points.map(point => owner_of(model, point.at))
+    for edit point in points {
+      if rng.below(3) == 0 { point = scattered(box, edit rng) }
+    }
+
+    kept = max(points.size - rng.below(4), 0)
+    points.truncate(kept)
+    owners.truncate(kept)
+    for _ in 0..rng.below(4) {
+      point = scattered(box, edit rng)
+      points.push(point)
+      owners.push(owner_of(model, point.at))
+    }
+
+    tolerance = [0, 5, 25, 150][rng.below(4)]
+    model = shifted(model, box, points, capacities, tolerance)
+    expected = List.filled_by(points.size, point => {
+      Migration { point, from: owners[point], to: owner_of(model, points[point].at) }
+    })
+
+    expect layout.rebalance(points, edit owners, tolerance)
+      == expected.filter(move => move.from != move.to)
+    expect_same(layout, model, box)
+
+    // Cuts don't dither, and nobody is given work that they have no capacity for.
+    cells = layout.cells()
+    expect layout.rebalance(points, edit owners, tolerance) == [] and layout.cells() == cells
+    for index, point in points { expect point.weight == 0 or capacities[owners[index]] > 0 }
+  }
+}
+
+test "it follows the model on a line" (seed: u64) {
+  var rng = random.new(seed)
+  follow_model<1>(300, edit rng)
+}
+
+test "it follows the model in a plane" (seed: u64) {
+  var rng = random.new(seed)
+  follow_model<2>(12, edit rng)
+}
+
+test "it follows the model in space" (seed: u64) {
+  var rng = random.new(seed)
+  follow_model<3>(5, edit rng)
+}
