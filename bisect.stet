@@ -56,6 +56,8 @@ pub type Layout<n> {
 // Divides the box among the workers, so that each one's weight follows its capacity.
 pub fn divide<n>(box: Region<n>, points: [Point<n>], capacities: [Capacity]) -> Layout<n>
     fails Problem {
+  require n > 0
+
   if box.is_empty() { fail :empty_box }
   check_capacities(capacities)
   check_points(box, points)
@@ -67,17 +69,32 @@ pub fn divide<n>(box: Region<n>, points: [Point<n>], capacities: [Capacity]) -> 
 pub fn Layout.cell<n>(self, worker: Worker) -> Region<n> {
   require worker < @capacities.size
 
+  // A cell has just the positions that its worker owns, so no two cells overlap.
+  claim every at: [Int; n] { result.contains(at) == (@owner(at) == worker) }
+
   tree.cell(@cuts, @box, worker)
 }
 
 // Returns every worker's cell.
 pub fn Layout.cells<n>(self) -> List<Region<n>> {
+  // The cells cover the box, and nothing else, with each position in its owner's cell alone.
+  claim result.size == @capacities.size
+  claim every worker, cell in result {
+    every at: [Int; n] { cell.contains(at) == (@owner(at) == worker) }
+  }
+
   List.filled_by(@capacities.size, worker => @cell(worker))
 }
 
 // Returns the other workers whose cells touch this one's, in order.
 pub fn Layout.neighbors<n>(self, worker: Worker, contact: Contact = :face) -> List<Worker> {
   require worker < @capacities.size
+
+  claim every other in 0..@capacities.size {
+    result.has(other) == (other != worker and space.touches(@cell(other), @cell(worker), contact))
+  }
+
+  claim every other in result { other < @capacities.size }
 
   var found = List<Worker>()
   tree.add_touching(@cuts, @box, 0, @cell(worker), contact, edit found)
@@ -86,11 +103,17 @@ pub fn Layout.neighbors<n>(self, worker: Worker, contact: Contact = :face) -> Li
 
 // Returns the worker whose cell has this position, or none if it's outside the box.
 pub fn Layout.owner<n>(self, at: [Int; n]) -> Worker? {
+  claim (result is not none) == @box.contains(at)
+  claim if result is some(worker) { worker < @capacities.size }
+
   if @box.contains(at) { tree.owner(@cuts, at) } else { none }
 }
 
 // Returns the owner of each point.
 pub fn Layout.owners<n>(self, points: [Point<n>]) -> List<Worker> fails Problem {
+  claim succeeds == points.all(point => @box.contains(point.at))
+  claim if succeeds { @are_owners(result, points) }
+
   var owners = List<Worker>()
   for index, point in points { owners.push(@owner(point.at) else fail :outside_box(index)) }
   owners
@@ -106,6 +129,14 @@ pub fn Layout.rebalance<n>(
   edit owners: [Worker],
   tolerance: Percent = 5,
 ) -> List<Migration> fails Problem {
+  claim succeeds == (owners.size == points.size and are_acceptable(@box, points))
+  claim if succeeds {
+    @are_owners(owners, points) and are_the_changes(result, old owners, owners)
+  }
+
+  claim if fails { self == old self and owners == old owners }
+  claim @box == old @box and @capacities == old @capacities
+
   if owners.size != points.size { fail :wrong_owner_count }
   check_points(@box, points)
   var scratch = copy points
@@ -117,6 +148,13 @@ pub fn Layout.rebalance<n>(
 // a new call of divide, this says how to get there from the old layout.
 pub fn Layout.reassign<n>(self, points: [Point<n>], edit owners: [Worker]) -> List<Migration>
     fails Problem {
+  claim succeeds == (owners.size == points.size and are_acceptable(@box, points))
+  claim if succeeds {
+    @are_owners(owners, points) and are_the_changes(result, old owners, owners)
+  }
+
+  claim if fails { owners == old owners }
+
   if owners.size != points.size { fail :wrong_owner_count }
   check_points(@box, points)
   migrate(@cuts, points, edit owners)
@@ -124,9 +162,15 @@ pub fn Layout.reassign<n>(self, points: [Point<n>], edit owners: [Worker]) -> Li
 
 fn migrate<n>(cuts: [Cut<n>], points: [Point<n>], edit owners: [Worker]) -> List<Migration> {
   require owners.size == points.size
+  claim every index, point in points { owners[index] == tree.falls_to(cuts, point.at) }
+  claim are_the_changes(result, old owners, owners)
 
   var migrations = List<Migration>()
   for index, point in points {
+    invariant every i in 0..index { owners[i] == tree.falls_to(cuts, points[i].at) }
+    invariant every i in index..points.size { owners[i] == (old owners)[i] }
+    invariant are_the_changes(migrations, (old owners)[..index], owners[..index])
+
     owner = tree.owner(cuts, point.at)
     if owner != owners[index] {
       migrations.push(Migration { point: index, from: owners[index], to: owner })
@@ -147,9 +191,38 @@ fn check_capacities(capacities: [Capacity]) fails Problem {
 }
 
 fn check_points<n>(box: Region<n>, points: [Point<n>]) fails Problem {
+  claim succeeds == are_acceptable(box, points)
+
   var total = 0
   for index, point in points {
     if not box.contains(point.at) { fail :outside_box(index) }
     total = total.checked_add(point.weight) else fail :too_much_weight
   }
+}
+
+// The claims above are written in terms of these definitions, which are never compiled.
+
+pub spec fn are_acceptable<n>(box: Region<n>, points: [Point<n>]) -> Bool {
+  (every point in points { box.contains(point.at) })
+    and points.sum(point => point.weight) <= Int.max_value()
+}
+
+pub spec fn Layout.are_owners<n>(self, owners: [Worker], points: [Point<n>]) -> Bool {
+  owners.size == points.size and every index, point in points { @owner(point.at) == owners[index] }
+}
+
+// Each migration is a real change of owner, they're in order with none repeated, and none is
+// missing.
+pub spec fn are_the_changes(migrations: [Migration], before: [Worker], after: [Worker]) -> Bool {
+  before.size == after.size
+    and (every move in migrations {
+      move.point < before.size
+        and move.from == before[move.point]
+        and move.to == after[move.point]
+        and move.from != move.to
+    })
+    and (every i in 1..migrations.size { migrations[i - 1].point < migrations[i].point })
+    and every point in 0..before.size {
+      before[point] == after[point] or any move in migrations { move.point == point }
+    }
 }

@@ -11,6 +11,11 @@ pub fn build<n>(
   edit points: [Point<n>],
   capacities: [Capacity],
 ) -> List<Cut<n>> {
+  require n > 0
+
+  // allow(deep-input): each level halves the workers, so there are fewer than 64 levels.
+  decreases capacities.size
+
   if capacities.size <= 1 { return [] }
 
   root = (capacities.size - 1) / 2
@@ -39,6 +44,9 @@ pub fn shift<n>(
 ) {
   require capacities.size == cuts.size + 1
 
+  // allow(deep-input): each level halves the workers, so there are fewer than 64 levels.
+  decreases cuts.size
+
   if cuts.is_empty() { return }
   root = cuts.size / 2
   shares = shares_at(capacities, root)
@@ -55,8 +63,14 @@ pub fn shift<n>(
 // Returns the worker that a position falls to. Each step is arithmetic, since a branch on the side
 // would be mispredicted half the time.
 pub fn owner<n>(cuts: [Cut<n>], at: [Int; n]) -> Size {
+  claim result == falls_to(cuts, at)
+
   var first: Size = 0, count = cuts.size
   while count > 0 {
+    invariant first + count <= cuts.size
+    invariant falls_to(cuts, at) == first + falls_to(cuts[first..first + count], at)
+    decreases count
+
     above = Int(not cuts[first + count / 2].has_below(at))
     first += above * (count / 2 + 1)
     count = (count - above) / 2
@@ -68,6 +82,16 @@ pub fn owner<n>(cuts: [Cut<n>], at: [Int; n]) -> Size {
 // Returns a worker's part of the region.
 pub fn cell<n>(cuts: [Cut<n>], region: Region<n>, worker: Size) -> Region<n> {
   require worker <= cuts.size
+
+  // allow(deep-input): each level halves the workers, so there are fewer than 64 levels.
+  decreases cuts.size
+  claim every at: [Int; n] {
+    result.contains(at) == (region.contains(at) and falls_to(cuts, at) == worker)
+  }
+
+  claim every axis in 0..n {
+    region.low[axis] <= result.low[axis] and result.high[axis] <= region.high[axis]
+  }
 
   if cuts.is_empty() { return region }
   root = cuts.size / 2
@@ -88,6 +112,15 @@ pub fn add_touching<n>(
   contact: Contact,
   edit found: List<Size>,
 ) {
+  // allow(deep-input): each level halves the workers, so there are fewer than 64 levels.
+  decreases cuts.size
+  claim every worker: Size {
+    found.has(worker)
+      == ((old found).has(worker)
+        or (first <= worker <= first + cuts.size
+          and space.touches(cell(cuts, region, worker - first), target, contact)))
+  }
+
   if not space.touches(region, target, contact) { return }
   if cuts.is_empty() { return found.push(first) }
   root = cuts.size / 2
@@ -113,4 +146,17 @@ fn partition<n>(edit points: [Point<n>], cut: Cut<n>) -> Size {
   }
 
   count
+}
+
+// The worker that a position falls to.
+pub spec fn falls_to<n>(cuts: [Cut<n>], at: [Int; n]) -> Int {
+  claim 0 <= result <= cuts.size
+
+  if cuts.size == 0 { return 0 }
+  root = cuts.size / 2
+  if at[cuts[root].axis] < cuts[root].position {
+    falls_to(cuts[..root], at)
+  } else {
+    root + 1 + falls_to(cuts[root + 1..], at)
+  }
 }
