@@ -12,6 +12,8 @@ pub data Shares { below: Capacity, above: Capacity }
 // to the preferred position.
 pub fn best_position<n>(points: [Point<n>], axis: Size, shares: Shares, preferred: Int) -> Int {
   require axis < n
+  claim is_best(points, axis, result, shares.below, shares.above)
+  claim is_nearest(points, axis, result, shares.below, shares.above, preferred)
 
   total = points.sum(point => point.weight)
   capacity = i128(shares.below) + shares.above
@@ -31,14 +33,25 @@ pub fn best_position<n>(points: [Point<n>], axis: Size, shares: Shares, preferre
 
 // Whether neither side of a cut is over its share of the weight by more than the tolerance.
 pub fn is_balanced<n>(points: [Point<n>], cut: Cut<n>, shares: Shares, tolerance: Percent) -> Bool {
+  claim result == is_within(points, cut, shares.below, shares.above, tolerance)
+
   total = points.sum(point => point.weight)
   weight_below = points.sum(point => if cut.has_below(point.at) { point.weight } else { 0 })
   excess = surplus(weight_below, total, shares)
-  heavier_share = i128(total) * if excess > 0 { shares.below } else { shares.above }
+  is_at_most(excess, tolerance, i128(total) * shares.below)
+    and is_at_most(-excess, tolerance, i128(total) * shares.above)
+}
 
-  // An allowance that's too large for an i128 is more than any excess.
-  allowance = heavier_share.mul_div(tolerance, 100, :floor) else return true
-  excess.abs() <= allowance
+// Whether an amount is at most a percentage of a base. The base is divided first, so that the
+// product only overflows if it's more than any amount.
+fn is_at_most(amount: i128, percent: Percent, base: i128) -> Bool {
+  require base >= 0
+  claim result == (100 * amount <= base * percent)
+
+  (hundreds, rest) = (base / 100, base % 100)
+  prove base * percent == 100 * (hundreds * percent) + rest * percent
+  most = hundreds.checked_mul(percent) else return true
+  amount <= most or amount - most <= rest * percent / 100
 }
 
 // Returns how far the weight below a cut is over its share, times the capacity of both sides.
@@ -57,3 +70,72 @@ pub fn proportional_position<n>(region: Region<n>, axis: Size, shares: Shares) -
   part = length.mul_div(shares.below, i128(shares.below) + shares.above, :half_even) else never
   Int(region.low[axis] + max(1, min(part, length - 1)))
 }
+
+// The claims above are written in terms of these definitions. In each, below and above are the
+// capacities on the two sides of the cut.
+
+// How far the weight below a position is from its share, times the capacity of both sides.
+pub spec fn imbalance<n>(
+  points: [Point<n>],
+  axis: Int,
+  position: Int,
+  below: Int,
+  above: Int,
+) -> Int {
+  require 0 <= axis < n
+
+  distance(
+    weights.weight_below(points, axis, position) * (below + above),
+    weights.total_weight(points) * below,
+  )
+}
+
+// No position on the cut's axis balances better.
+pub spec fn is_best<n>(
+  points: [Point<n>],
+  axis: Int,
+  position: Int,
+  below: Int,
+  above: Int,
+) -> Bool {
+  require 0 <= axis < n
+
+  every other: Int {
+    imbalance(points, axis, position, below, above) <= imbalance(points, axis, other, below, above)
+  }
+}
+
+// No position that balances as well is nearer to the preferred one.
+pub spec fn is_nearest<n>(
+  points: [Point<n>],
+  axis: Int,
+  position: Int,
+  below: Int,
+  above: Int,
+  preferred: Int,
+) -> Bool {
+  require 0 <= axis < n
+
+  every other: Int {
+    if imbalance(points, axis, other, below, above)
+        <= imbalance(points, axis, position, below, above) {
+      distance(position, preferred) <= distance(other, preferred)
+    }
+  }
+}
+
+// Each side has at most 100 + tolerance percent of its share.
+pub spec fn is_within<n>(
+  points: [Point<n>],
+  cut: Cut<n>,
+  below: Int,
+  above: Int,
+  tolerance: Int,
+) -> Bool {
+  total = weights.total_weight(points)
+  weight = weights.weight_below(points, cut.axis, cut.position)
+  100 * weight * (below + above) <= (100 + tolerance) * total * below
+    and 100 * (total - weight) * (below + above) <= (100 + tolerance) * total * above
+}
+
+spec fn distance(a: Int, b: Int) -> Int { max(a - b, b - a) }

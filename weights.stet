@@ -9,14 +9,25 @@ const bucket_count = 1 << digit_bits
 // next digit of the answer. So it takes at most eight, however the points are ordered or crowded.
 pub fn quantile<n>(points: [Point<n>], axis: Size, limit: Int) -> Int {
   require axis < n
+  proved require 0 <= limit < total_weight(points)
+  claim weight_below(points, axis, result) <= limit < weight_below(points, axis, result + 1)
 
   (least, greatest) = extent(points, axis)
   var start = least, before = 0
   var shift = max(u64(i128(greatest) - least).bit_width() - digit_bits, 0)
   loop {
+    invariant 0 <= shift <= 64 - digit_bits
+    invariant before == weight_below(points, axis, start)
+    invariant before <= limit < weight_below(points, axis, start + (bucket_count << shift))
+    decreases shift
+
     buckets = histogram(points, axis, start, shift)
     var bucket = 0
     while before + buckets[bucket] <= limit {
+      invariant 0 <= bucket < bucket_count
+      invariant before == weight_below(points, axis, start + (bucket << shift)) and before <= limit
+      decreases bucket_count - bucket
+
       before += buckets[bucket]
       bucket += 1
     }
@@ -30,6 +41,7 @@ pub fn quantile<n>(points: [Point<n>], axis: Size, limit: Int) -> Int {
 // Returns the least and the greatest coordinate.
 fn extent<n>(points: [Point<n>], axis: Size) -> (Int, Int) {
   require axis < n
+  claim every point in points { result.0 <= point.at[axis] <= result.1 }
 
   var least = Int.max_value(), greatest = Int.min_value()
   for point in points {
@@ -43,9 +55,12 @@ fn extent<n>(points: [Point<n>], axis: Size) -> (Int, Int) {
 // Returns the weights in a row of buckets that begins at start. Each is 1 << shift positions wide.
 fn histogram<n>(points: [Point<n>], axis: Size, start: Int, shift: Int) -> [Int; bucket_count] {
   require axis < n, 0 <= shift <= 64 - digit_bits
+  claim are_buckets(result, points, axis, start, shift)
 
   var buckets = [0; bucket_count]
-  for point in points {
+  for index, point in points {
+    invariant are_buckets(buckets, points[..index], axis, start, shift)
+
     // The distance from start fits a u64. It wraps for a point before start, which is left out.
     x = point.at[axis]
     bucket = (u64.wrap(x) -% u64.wrap(start)) >> shift
@@ -62,9 +77,17 @@ pub data Surroundings { weight_before: Int, weight_through: Int, gap_start: Int,
 
 pub fn surroundings<n>(points: [Point<n>], axis: Size, pivot: Int) -> Surroundings {
   require axis < n
+  claim are_surroundings(result, points, axis, pivot)
 
   var weight_before = 0, weight_through = 0, gap_start = Int.min_value(), gap_end = Int.max_value()
-  for point in points {
+  for index, point in points {
+    invariant are_surroundings(
+      Surroundings { weight_before, weight_through, gap_start, gap_end },
+      points[..index],
+      axis,
+      pivot,
+    )
+
     if point.weight == 0 { continue }
     x = point.at[axis]
     weight_before += if x < pivot { point.weight } else { 0 }
@@ -74,4 +97,62 @@ pub fn surroundings<n>(points: [Point<n>], axis: Size, pivot: Int) -> Surroundin
   }
 
   Surroundings { weight_before, weight_through, gap_start, gap_end }
+}
+
+pub spec fn total_weight<n>(points: [Point<n>]) -> Int {
+  claim result >= 0
+
+  points.sum(point => point.weight)
+}
+
+pub spec fn weight_below<n>(points: [Point<n>], axis: Int, position: Int) -> Int {
+  require 0 <= axis < n
+  claim 0 <= result <= total_weight(points)
+
+  points.sum(point => if point.at[axis] < position { point.weight } else { 0 })
+}
+
+pub proof fn weight_only_grows<n>(points: [Point<n>], axis: Int, low: Int, high: Int) {
+  require 0 <= axis < n
+
+  about weight_below(points, axis, low), weight_below(points, axis, high)
+  claim if low <= high {
+    weight_below(points, axis, low) <= weight_below(points, axis, high)
+  }
+}
+
+spec fn are_buckets<n>(
+  buckets: [Int; bucket_count],
+  points: [Point<n>],
+  axis: Int,
+  start: Int,
+  shift: Int,
+) -> Bool {
+  require 0 <= axis < n, 0 <= shift < 64
+
+  every bucket in 0..bucket_count {
+    buckets[bucket]
+      == weight_below(points, axis, start + ((bucket + 1) << shift))
+        - weight_below(points, axis, start + (bucket << shift))
+  }
+}
+
+pub spec fn are_surroundings<n>(
+  near: Surroundings,
+  points: [Point<n>],
+  axis: Int,
+  pivot: Int,
+) -> Bool {
+  require 0 <= axis < n
+
+  near.gap_start <= pivot <= near.gap_end
+    and near.weight_before == weight_below(points, axis, pivot)
+    and near.weight_through == weight_below(points, axis, pivot + 1)
+    and every position: Int {
+      if position <= pivot {
+        (weight_below(points, axis, position) == near.weight_before) == (near.gap_start <= position)
+      } else {
+        (weight_below(points, axis, position) == near.weight_through) == (position <= near.gap_end)
+      }
+    }
 }
