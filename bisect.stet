@@ -57,6 +57,12 @@ pub type Layout<n> {
 pub fn divide<n>(box: Region<n>, points: [Point<n>], capacities: [Capacity]) -> Layout<n>
     fails Problem {
   require n > 0
+  claim succeeds
+    == (not box.is_empty()
+      and 0 < capacities.sum() <= Int.max_value()
+      and are_acceptable(box, points))
+  claim if succeeds { result.box == box and result.capacities == capacities }
+  claim if succeeds { tree.are_fresh(result.cuts, box, points, capacities) }
 
   if box.is_empty() { fail :empty_box }
   check_capacities(capacities)
@@ -132,6 +138,10 @@ pub fn Layout.rebalance<n>(
   claim succeeds == (owners.size == points.size and are_acceptable(@box, points))
   claim if succeeds {
     @are_owners(owners, points) and are_the_changes(result, old owners, owners)
+  }
+
+  claim if succeeds {
+    tree.are_shifted(old @cuts, @cuts, points, @capacities, tolerance)
   }
 
   claim if fails { self == old self and owners == old owners }

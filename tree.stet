@@ -2,8 +2,11 @@
 // The cuts before it divide the part below it among the first workers, and those after it divide
 // the part above among the rest. So a subtree is a slice, and cut i separates worker i from worker
 // i + 1.
+part proofs/tree
+
 import ./balance { Capacity, Percent, Shares }
 import ./space { Contact, Cut, Point, Region }
+import ./weights
 
 // Makes fresh cuts that divide a region and its points. It reorders the points.
 pub fn build<n>(
@@ -11,12 +14,13 @@ pub fn build<n>(
   edit points: [Point<n>],
   capacities: [Capacity],
 ) -> List<Cut<n>> {
-  require n > 0
+  require n > 0, capacities.size > 0
+  claim are_fresh(result, region, old points, capacities)
 
   // allow(deep-input): each level halves the workers, so there are fewer than 64 levels.
   decreases capacities.size
 
-  if capacities.size <= 1 { return [] }
+  if capacities.size == 1 { return [] }
 
   root = (capacities.size - 1) / 2
   shares = shares_at(capacities, root)
@@ -26,10 +30,14 @@ pub fn build<n>(
 
   (below, above) = space.split(region, cut)
   count = partition(edit points, cut)
-  var cuts = build(below, edit points[..count], capacities[..=root])
-  cuts.push(cut)
-  cuts.append(build(above, edit points[count..], capacities[root + 1..]))
-  cuts
+  (lower, upper) = (capacities[..=root], capacities[root + 1..])
+  spec parted = points
+  cuts_below = build(below, edit points[..count], lower)
+  cuts_above = build(above, edit points[count..], upper)
+
+  proof fresh_in_any_order(cuts_below, below, parted[..count], points_below(old points, cut), lower)
+  proof fresh_in_any_order(cuts_above, above, parted[count..], points_above(old points, cut), upper)
+  cuts_below + [cut] + cuts_above
 }
 
 // Moves the unbalanced cuts, from the root down, so that each is judged by the points that it has
@@ -43,6 +51,7 @@ pub fn shift<n>(
   tolerance: Percent,
 ) {
   require capacities.size == cuts.size + 1
+  claim are_shifted(old cuts, cuts, old points, capacities, tolerance)
 
   // allow(deep-input): each level halves the workers, so there are fewer than 64 levels.
   decreases cuts.size
@@ -56,8 +65,23 @@ pub fn shift<n>(
   }
 
   count = partition(edit points, cuts[root])
-  shift(edit cuts[..root], edit points[..count], capacities[..=root], tolerance)
-  shift(edit cuts[root + 1..], edit points[count..], capacities[root + 1..], tolerance)
+  (lower, upper) = (capacities[..=root], capacities[root + 1..])
+  spec parted = points
+  shift(edit cuts[..root], edit points[..count], lower, tolerance)
+  shift(edit cuts[root + 1..], edit points[count..], upper, tolerance)
+
+  spec was = old cuts
+  spec below = points_below(old points, cuts[root])
+  spec above = points_above(old points, cuts[root])
+  proof shifted_in_any_order(was[..root], cuts[..root], parted[..count], below, lower, tolerance)
+  proof shifted_in_any_order(
+    was[root + 1..],
+    cuts[root + 1..],
+    parted[count..],
+    above,
+    upper,
+    tolerance,
+  )
 }
 
 // Returns the worker that a position falls to. Each step is arithmetic, since a branch on the side
@@ -138,13 +162,22 @@ fn shares_at(capacities: [Capacity], root: Size) -> Shares {
 // Moves the points that are below a cut to the front, and returns how many there are. It swaps
 // every point, since a branch here would be mispredicted half the time.
 fn partition<n>(edit points: [Point<n>], cut: Cut<n>) -> Size {
+  claim result <= points.size
+  claim is_permutation(points[..result], points_below(old points, cut))
+  claim is_permutation(points[result..], points_above(old points, cut))
+
   var count: Size = 0
   for index in 0..points.size {
+    invariant count <= index and is_permutation(points, old points)
+    invariant every i in 0..index { cut.has_below(points[i].at) == (i < count) }
+
     is_below = cut.has_below(points[index].at)
     points.swap(count, index)
     count += Int(is_below)
   }
 
+  proof sides_in_any_order(points, old points, cut)
+  proof sides_of_parted(points, cut, count)
   count
 }
 
@@ -159,4 +192,73 @@ pub spec fn falls_to<n>(cuts: [Cut<n>], at: [Int; n]) -> Int {
   } else {
     root + 1 + falls_to(cuts[root + 1..], at)
   }
+}
+
+// Every cut crosses the longest side of its region, at the best position for that region's points
+// and workers.
+pub spec fn are_fresh<n>(
+  cuts: [Cut<n>],
+  region: Region<n>,
+  points: [Point<n>],
+  capacities: [Capacity],
+) -> Bool {
+  if capacities.size != cuts.size + 1 { return false }
+  if cuts.size == 0 { return true }
+  root = cuts.size / 2
+  cut = cuts[root]
+  (lower, upper) = (capacities[..=root], capacities[root + 1..])
+  (below, above) = space.split(region, cut)
+  space.is_longest(region, cut.axis)
+    and balance.is_best(points, cut.axis, cut.position, lower.sum(), upper.sum())
+    and are_fresh(cuts[..root], below, points_below(points, cut), lower)
+    and are_fresh(cuts[root + 1..], above, points_above(points, cut), upper)
+}
+
+// Every cut has followed the rule for rebalancing, with the points that the moved cuts around it
+// give it.
+pub spec fn are_shifted<n>(
+  before: [Cut<n>],
+  after: [Cut<n>],
+  points: [Point<n>],
+  capacities: [Capacity],
+  tolerance: Int,
+) -> Bool {
+  if after.size != before.size or capacities.size != before.size + 1 { return false }
+  if before.size == 0 { return true }
+  root = before.size / 2
+  cut = after[root]
+  (lower, upper) = (capacities[..=root], capacities[root + 1..])
+  is_shifted(before[root], cut, points, lower.sum(), upper.sum(), tolerance)
+    and are_shifted(before[..root], after[..root], points_below(points, cut), lower, tolerance)
+    and are_shifted(
+      before[root + 1..],
+      after[root + 1..],
+      points_above(points, cut),
+      upper,
+      tolerance,
+    )
+}
+
+// A balanced cut has stayed, and any other has gone to the nearest of the best positions on its
+// axis.
+spec fn is_shifted<n>(
+  before: Cut<n>,
+  after: Cut<n>,
+  points: [Point<n>],
+  below: Int,
+  above: Int,
+  tolerance: Int,
+) -> Bool {
+  if balance.is_within(points, before, below, above, tolerance) { return after == before }
+  after.axis == before.axis
+    and balance.is_best(points, after.axis, after.position, below, above)
+    and balance.is_nearest(points, after.axis, after.position, below, above, before.position)
+}
+
+spec fn points_below<n>(points: [Point<n>], cut: Cut<n>) -> [Point<n>] {
+  points.filter(point => point.at[cut.axis] < cut.position)
+}
+
+spec fn points_above<n>(points: [Point<n>], cut: Cut<n>) -> [Point<n>] {
+  points.filter(point => point.at[cut.axis] >= cut.position)
 }

@@ -1,0 +1,91 @@
+// The code reorders the points as it goes. These lemmas say that their order doesn't matter.
+part of tree
+
+proof fn sides_of_parted<n>(points: [Point<n>], cut: Cut<n>, count: Int) {
+  require 0 <= count <= points.size
+  require every i, point in points { (point.at[cut.axis] < cut.position) == (i < count) }
+  claim points_below(points, cut) == points[..count]
+  claim points_above(points, cut) == points[count..]
+
+  prove points == points[..count] + points[count..]
+}
+
+proof fn sides_in_any_order<n>(a: [Point<n>], b: [Point<n>], cut: Cut<n>) {
+  require is_permutation(a, b)
+  claim is_permutation(points_below(a, cut), points_below(b, cut))
+  claim is_permutation(points_above(a, cut), points_above(b, cut))
+}
+
+proof fn weights_in_any_order<n>(a: [Point<n>], b: [Point<n>], axis: Int) {
+  require is_permutation(a, b), 0 <= axis < n
+  claim weights.total_weight(a) == weights.total_weight(b)
+  claim every position: Int {
+    weights.weight_below(a, axis, position) == weights.weight_below(b, axis, position)
+  }
+}
+
+proof fn fresh_in_any_order<n>(
+  cuts: [Cut<n>],
+  region: Region<n>,
+  a: [Point<n>],
+  b: [Point<n>],
+  capacities: [Capacity],
+) {
+  require is_permutation(a, b), are_fresh(cuts, region, a, capacities)
+  claim are_fresh(cuts, region, b, capacities)
+
+  if cuts.size == 0 { return }
+  root = cuts.size / 2
+  cut = cuts[root]
+  (below, above) = space.split(region, cut)
+  weights_in_any_order(a, b, cut.axis)
+  sides_in_any_order(a, b, cut)
+  fresh_in_any_order(
+    cuts[..root],
+    below,
+    points_below(a, cut),
+    points_below(b, cut),
+    capacities[..=root],
+  )
+  fresh_in_any_order(
+    cuts[root + 1..],
+    above,
+    points_above(a, cut),
+    points_above(b, cut),
+    capacities[root + 1..],
+  )
+}
+
+proof fn shifted_in_any_order<n>(
+  before: [Cut<n>],
+  after: [Cut<n>],
+  a: [Point<n>],
+  b: [Point<n>],
+  capacities: [Capacity],
+  tolerance: Int,
+) {
+  require is_permutation(a, b), are_shifted(before, after, a, capacities, tolerance)
+  claim are_shifted(before, after, b, capacities, tolerance)
+
+  if before.size == 0 { return }
+  root = before.size / 2
+  cut = after[root]
+  weights_in_any_order(a, b, cut.axis)
+  sides_in_any_order(a, b, cut)
+  shifted_in_any_order(
+    before[..root],
+    after[..root],
+    points_below(a, cut),
+    points_below(b, cut),
+    capacities[..=root],
+    tolerance,
+  )
+  shifted_in_any_order(
+    before[root + 1..],
+    after[root + 1..],
+    points_above(a, cut),
+    points_above(b, cut),
+    capacities[root + 1..],
+    tolerance,
+  )
+}
