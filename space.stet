@@ -61,6 +61,19 @@ pub fn split<n>(region: Region<n>, cut: Cut<n>) -> (Region<n>, Region<n>) {
 
 // Whether two regions overlap or are in contact. An empty one touches nothing.
 pub fn touches<n>(a: Region<n>, b: Region<n>, contact: Contact) -> Bool {
+  // They touch exactly when one step can lead from a position in one to a position in the other.
+  claim every from: [Int; n] {
+    every to: [Int; n] {
+      if a.contains(from) and b.contains(to) and is_step(from, to, contact) { result }
+    }
+  }
+
+  claim if result {
+    a.contains(nearest(a, b))
+      and b.contains(nearest(b, a))
+      and is_step(nearest(a, b), nearest(b, a), contact)
+  }
+
   if a.is_empty() or b.is_empty() or are_apart(a, b) { return false }
 
   match contact {
@@ -82,4 +95,24 @@ pub spec fn is_longest<n>(region: Region<n>, axis: Int) -> Bool {
   0 <= axis < n and every other in 0..n {
     region.high[other] - region.low[other] <= region.high[axis] - region.low[axis]
   }
+}
+
+// A step goes at most one position along each axis. Across a face, it goes along one axis only.
+spec fn is_step<n>(from: [Int; n], to: [Int; n], contact: Contact) -> Bool {
+  (every axis in 0..n { -1 <= to[axis] - from[axis] <= 1 })
+    and (contact is :anywhere or any along in 0..n {
+      every axis in 0..n { axis == along or from[axis] == to[axis] }
+    })
+}
+
+// The first of the positions in a region that are nearest to another region.
+spec fn nearest<n>(region: Region<n>, other: Region<n>) -> [Int; n] {
+  var at = region.low
+  for axis in 0..n {
+    if at[axis] < region.high[axis] {
+      at[axis] = max(at[axis], min(other.low[axis], region.high[axis] - 1))
+    }
+  }
+
+  at
 }
