@@ -1,0 +1,63 @@
+// Tries what the model is too slow for: huge numbers, and many points.
+import arrays
+import bisect { Capacity, Percent, Point, Region, Weight }
+import random
+
+const everywhere = Region<2> { low: [Int.min_value(); 2], high: [Int.max_value(); 2] }
+
+// Scaling every weight, or every capacity, changes no ratio, so it can't change any cut.
+test "the largest weights and capacities give the same cells as small ones" (
+  spots: List<([Int; 2], [Int; 2], u8)>,
+  others: List<u8>,
+  tolerance: Percent,
+) {
+  inside = spots.filter(((from, to, _)) => everywhere.contains(from) and everywhere.contains(to))
+  before = inside.map(((at, _, weight)) => Point<2> { at, weight })
+  after = inside.map(((_, at, weight)) => Point<2> { at, weight })
+  var capacities: List<Capacity> = others.map(capacity => Capacity(capacity))
+  capacities.push(1)
+
+  weight_scale = Int.max_value() / max(before.sum(point => point.weight), 1)
+  capacity_scale = Int.max_value() / capacities.sum()
+  heavy_before = before.map(point => Point { ..point, weight: point.weight * weight_scale })
+  heavy_after = after.map(point => Point { ..point, weight: point.weight * weight_scale })
+
+  var small = bisect.divide(everywhere, before, capacities)
+  var large = bisect.divide(
+    everywhere,
+    heavy_before,
+    capacities.map(capacity => Capacity(capacity * capacity_scale)),
+  )
+  expect large.cells() == small.cells()
+
+  var small_owners = small.owners(before), large_owners = large.owners(heavy_before)
+  expect large.rebalance(heavy_after, edit large_owners, tolerance)
+    == small.rebalance(after, edit small_owners, tolerance)
+  expect large.cells() == small.cells()
+}
+
+// Whether every worker's load is within two points' weight of its share of the whole.
+fn is_fair(points: [Point<2>], owners: [Size], capacities: [Capacity], heaviest: Weight) -> Bool {
+  var loads = capacities.map(_ => 0)
+  for index, point in points { loads[owners[index]] += point.weight }
+  (total, capacity) = (loads.sum(), capacities.sum())
+  every worker, load in loads {
+    (load * capacity - total * capacities[worker]).abs() <= 2 * heaviest * capacity
+  }
+}
+
+test "every worker gets its share of a crowd, before and after it moves" {
+  var rng = random.new(7)
+  var points = List.filled_by(20_000, _ => {
+    spread = 1 << (30 + rng.below(30))
+    Point<2> { at: arrays.map([0; 2], _ => rng.below(spread)), weight: 1 + rng.below(5) }
+  })
+
+  capacities: List<Capacity> = List.filled_by(37, worker => 2 + worker % 3)
+  var layout = bisect.divide(everywhere, points, capacities), owners = layout.owners(points)
+  expect is_fair(points, owners, capacities, 5)
+
+  for edit point in points { point.at = [point.at[1] / 3, -point.at[0]] }
+  _ = layout.rebalance(points, edit owners, tolerance: 0)
+  expect is_fair(points, owners, capacities, 5)
+}
