@@ -177,10 +177,6 @@ fn migrate<n>(cuts: [Cut<n>], points: [Point<n>], edit owners: [Worker]) -> List
 
   var migrations = List<Migration>()
   for index, point in points {
-    invariant every i in 0..index { owners[i] == tree.falls_to(cuts, points[i].at) }
-    invariant every i in index..points.size { owners[i] == (old owners)[i] }
-    invariant are_the_changes(migrations, (old owners)[..index], owners[..index])
-
     owner = tree.owner(cuts, point.at)
     if owner != owners[index] {
       migrations.push(Migration { point: index, from: owners[index], to: owner })

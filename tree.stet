@@ -35,6 +35,7 @@ pub fn build<n>(
   cuts_below = build(below, edit points[..count], lower)
   cuts_above = build(above, edit points[count..], upper)
 
+  // Each side was cut for the right points, though they were in another order.
   proof fresh_in_any_order(cuts_below, below, parted[..count], points_below(old points, cut), lower)
   proof fresh_in_any_order(cuts_above, above, parted[count..], points_above(old points, cut), upper)
   cuts_below + [cut] + cuts_above
@@ -91,7 +92,6 @@ pub fn owner<n>(cuts: [Cut<n>], at: [Int; n]) -> Size {
 
   var first: Size = 0, count = cuts.size
   while count > 0 {
-    invariant first + count <= cuts.size
     invariant falls_to(cuts, at) == first + falls_to(cuts[first..first + count], at)
     decreases count
 
@@ -169,6 +169,8 @@ fn partition<n>(edit points: [Point<n>], cut: Cut<n>) -> Size {
   var count: Size = 0
   for index in 0..points.size {
     invariant count <= index and is_permutation(points, old points)
+
+    // Of the points seen so far, those below the cut come first.
     invariant every i in 0..index { cut.has_below(points[i].at) == (i < count) }
 
     is_below = cut.has_below(points[index].at)
@@ -176,7 +178,6 @@ fn partition<n>(edit points: [Point<n>], cut: Cut<n>) -> Size {
     count += Int(is_below)
   }
 
-  proof sides_in_any_order(points, old points, cut)
   proof sides_of_parted(points, cut, count)
   count
 }

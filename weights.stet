@@ -16,15 +16,15 @@ pub fn quantile<n>(points: [Point<n>], axis: Size, limit: Int) -> Int {
   var start = least, before = 0
   var shift = max(u64(i128(greatest) - least).bit_width() - digit_bits, 0)
   loop {
-    invariant 0 <= shift <= 64 - digit_bits
     invariant before == weight_below(points, axis, start)
+
+    // The answer is in one of this pass's buckets.
     invariant before <= limit < weight_below(points, axis, start + (bucket_count << shift))
     decreases shift
 
     buckets = histogram(points, axis, start, shift)
     var bucket = 0
     while before + buckets[bucket] <= limit {
-      invariant 0 <= bucket < bucket_count
       invariant before == weight_below(points, axis, start + (bucket << shift)) and before <= limit
       decreases bucket_count - bucket
 

@@ -6,8 +6,6 @@ proof fn sides_of_parted<n>(points: [Point<n>], cut: Cut<n>, count: Int) {
   require every i, point in points { (point.at[cut.axis] < cut.position) == (i < count) }
   claim points_below(points, cut) == points[..count]
   claim points_above(points, cut) == points[count..]
-
-  prove points == points[..count] + points[count..]
 }
 
 proof fn sides_in_any_order<n>(a: [Point<n>], b: [Point<n>], cut: Cut<n>) {
@@ -71,6 +69,8 @@ proof fn shifted_in_any_order<n>(
   root = before.size / 2
   cut = after[root]
   weights_in_any_order(a, b, cut.axis)
+
+  // Each side gets the same points from both lists, so the induction applies to it.
   sides_in_any_order(a, b, cut)
   shifted_in_any_order(
     before[..root],
