@@ -201,3 +201,8 @@ test "it follows the model in space" (seed: u64) {
   var rng = random.new(seed)
   follow_model<3>(5, edit rng)
 }
+
+test "it follows the model in four dimensions" (seed: u64) {
+  var rng = random.new(seed)
+  follow_model<4>(3, edit rng)
+}
