@@ -1,5 +1,4 @@
 // Times the package on crowded points. It takes a number of points and a number of workers.
-import arrays
 import bisect { Capacity, Point, Region }
 import random
 
@@ -10,7 +9,8 @@ fn crowds(count: Int, edit rng: random.Rng) -> List<Point<2>> {
   List.filled_by(count, index => {
     center = centers[index % centers.size]
     spread = 1 + rng.below(side / 4)
-    at = arrays.map(center, x => x + side / 4 + rng.below(2 * spread) - spread)
+    var at = center
+    for edit x in at { x += side / 4 + rng.below(2 * spread) - spread }
     Point { at, weight: 1 + rng.below(9) }
   })
 }
@@ -32,7 +32,10 @@ fn run(point_count: Size, worker_count: Size) {
   links = timed("neighbors", () => List.filled_by(worker_count, worker => layout.neighbors(worker)))
   still = timed("rebalance at rest", () => layout.rebalance(points, edit owners))
 
-  for edit point in points { point.at = arrays.map(point.at, x => x - x / 100) }
+  for edit point in points {
+    for edit x in point.at { x -= x / 100 }
+  }
+
   moved = timed("rebalance after a drift", () => layout.rebalance(points, edit owners))
 
   Console.print("{links.sum(neighbors => neighbors.size) / 2} pairs of neighbors")

@@ -1,5 +1,4 @@
 // Tries what the model is too slow for: huge numbers, and many points.
-import arrays
 import bisect { Capacity, Percent, Point, Region, Weight }
 import random
 
@@ -50,7 +49,7 @@ test "every worker gets its share of a crowd, before and after it moves" {
   var rng = random.new(7)
   var points = List.filled_by(20_000, _ => {
     spread = 1 << (30 + rng.below(30))
-    Point<2> { at: arrays.map([0; 2], _ => rng.below(spread)), weight: 1 + rng.below(5) }
+    Point<2> { at: [rng.below(spread), rng.below(spread)], weight: 1 + rng.below(5) }
   })
 
   capacities: List<Capacity> = List.filled_by(37, worker => 2 + worker % 3)

@@ -1,6 +1,5 @@
 // Compares the package with a slow model, in boxes small enough to try every position. The model is
 // written from the rules in NOTES.md and README.md, and uses only the package's plain types.
-import arrays
 import bisect { Capacity, Layout, Migration, Point, Region }
 import random
 
@@ -146,8 +145,12 @@ fn scattered<n>(box: Region<n>, edit rng: random.Rng) -> Point<n> {
 
 // Divides a random box, and then rebalances it as points move, arrive and leave.
 fn follow_model<n>(longest_side: Int, edit rng: random.Rng) {
-  low = arrays.map([0; n], _ => rng.below(9) - 6)
-  box = Region<n> { low, high: arrays.map(low, x => x + 1 + rng.below(longest_side)) }
+  var box = Region<n> { low: [0; n], high: [0; n] }
+  for axis in 0..n {
+    box.low[axis] = rng.below(9) - 6
+    box.high[axis] = box.low[axis] + 1 + rng.below(longest_side)
+  }
+
   var capacities: List<Capacity> = List.filled_by(1 + rng.below(11), _ => rng.below(5))
   capacities[rng.below(capacities.size)] += 1
   var points = List.filled_by(rng.below(30), _ => scattered(box, edit rng))
