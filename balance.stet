@@ -61,12 +61,16 @@ fn surplus(weight_below: Int, total: Int, shares: Shares) -> i128 {
 
 // Returns the position that divides a region's side in proportion to the shares. A side that has
 // any capacity gets some of it, if there's enough to go around.
+//
+// If a side has no capacity, the cut goes beyond every box. On the region's edge it would leave
+// that side empty only until a rebalance made the region larger.
 pub fn proportional_position<n>(region: Region<n>, axis: Size, shares: Shares) -> Int {
   require axis < n
 
+  if shares.below == 0 { return Int.min_value() }
+  if shares.above == 0 { return Int.max_value() }
   length = space.side(region, axis)
-  if shares.below == 0 or length <= 0 { return region.low[axis] }
-  if shares.above == 0 { return region.high[axis] }
+  if length <= 0 { return region.low[axis] }
   part = length.mul_div(shares.below, i128(shares.below) + shares.above, :half_even) else never
   Int(region.low[axis] + max(1, min(part, length - 1)))
 }

@@ -52,8 +52,8 @@ test proportional {
   10, 50, 1, 3  => 20
   0, 4, 1, 1000 => 1
   0, 4, 1000, 1 => 3
-  0, 4, 0, 1    => 0
-  0, 4, 1, 0    => 4
+  0, 4, 0, 1    => Int.min_value()
+  0, 4, 1, 0    => Int.max_value()
   7, 7, 1, 1    => 7
   Int.min_value(), Int.max_value(), Int.max_value(), Int.max_value() => 0
 }

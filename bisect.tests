@@ -39,6 +39,16 @@ test "a worker with no capacity gets no work" {
   expect layout.cells().map(cell => cell.is_empty()) == [true, false, true, false, true]
 }
 
+test "a worker with no capacity gains no space when the cuts around it move" {
+  var layout = divide(rectangle(0, 0, 10, 10), [], [1, 0, 1, 1, 0]), owners: List<Worker> = [3]
+  _ = layout.rebalance([point(9, 8)], edit owners)
+  expect layout.cell(1).is_empty() and layout.cell(4).is_empty()
+
+  // A point that arrives or moves before the next rebalance goes to a worker that can take it.
+  expect layout.owner([8, 2]) == 0
+  expect layout.reassign([point(8, 2)], edit owners) == [Migration { point: 0, from: 2, to: 0 }]
+}
+
 test "a box may have fewer positions than workers" {
   layout = divide(rectangle(0, 0, 2, 1), [point(0, 0), point(1, 0)], [1, 1, 1, 1, 1])
   expect layout.cells().count(cell => not cell.is_empty()) == 2

@@ -58,13 +58,17 @@ fn fresh<n>(region: Region<n>, points: [Point<n>], capacities: [Capacity], first
   axis = List.filled_by(n, i => i).sorted_by(i => region.low[i] - region.high[i])[0]
   (low, high) = (region.low[axis], region.high[axis])
   job = task(points, axis, capacities)
-  position = job.best(low, high, job.proportional(low, high))
+  var position = job.best(low, high, job.proportional(low, high))
   var lower = region, upper = region
   lower.high[axis] = position
   upper.low[axis] = position
   half = capacities.size.ceil_div(2)
   below = fresh(lower, job.below(position), capacities[..half], first)
   above = fresh(upper, job.above(position), capacities[half..], first + half)
+
+  // A side with no capacity stays empty, however the region grows later.
+  if job.capacity_below == 0 { position = Int.min_value() }
+  if job.capacity_below > 0 and job.capacity_above == 0 { position = Int.max_value() }
   :cut(Node { axis, position, below, above })
 }
 
@@ -121,6 +125,7 @@ fn expect_same<n>(layout: Layout<n>, model: Tree, box: Region<n>) {
   for at in positions {
     owner = owner_of(model, at)
     expect layout.owner(at) == owner and cells[owner].contains(at)
+    expect layout.capacities[owner] > 0
     for step in steps {
       var next = copy at
       for axis in 0..n { next[axis] += step[axis] }
