@@ -10,7 +10,8 @@ pub fn use_3d(box: Region<3>, points: [Point<3>], capacities: [Capacity]) {
   use_everything(box, points, capacities)
 }
 
-fn use_everything<n>(box: Region<n>, points: [Point<n>], capacities: [Capacity]) {
+// This is `pub` so that the prover doesn't list its generic form as unused code that it can't read.
+pub fn use_everything<n>(box: Region<n>, points: [Point<n>], capacities: [Capacity]) {
   var layout = bisect.divide(box, points, capacities)
   _ = layout.cells()
   _ = layout.neighbors(0)

@@ -88,6 +88,13 @@ pub fn touches<n>(a: Region<n>, b: Region<n>, contact: Contact) -> Bool {
 
 // Whether there's a gap between two regions.
 fn are_apart<n>(a: Region<n>, b: Region<n>) -> Bool {
+  // No step crosses the gap.
+  claim every from: [Int; n] {
+    every to: [Int; n] {
+      if result and a.contains(from) and b.contains(to) { not is_step(from, to, :anywhere) }
+    }
+  }
+
   any axis in 0..n { a.high[axis] < b.low[axis] or b.high[axis] < a.low[axis] }
 }
 
