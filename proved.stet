@@ -1,12 +1,20 @@
 // A generic function is proved for the sizes that the package calls it with. These calls have
-// everything proved in two and in three dimensions.
+// everything proved in one to four dimensions.
 import ./bisect { Capacity, Point, Region }
+
+pub fn use_1d(box: Region<1>, points: [Point<1>], capacities: [Capacity]) {
+  use_everything(box, points, capacities)
+}
 
 pub fn use_2d(box: Region<2>, points: [Point<2>], capacities: [Capacity]) {
   use_everything(box, points, capacities)
 }
 
 pub fn use_3d(box: Region<3>, points: [Point<3>], capacities: [Capacity]) {
+  use_everything(box, points, capacities)
+}
+
+pub fn use_4d(box: Region<4>, points: [Point<4>], capacities: [Capacity]) {
   use_everything(box, points, capacities)
 }
 
