@@ -1,4 +1,6 @@
 // Where one cut belongs. Shares are compared by cross-multiplying in i128, so nothing is rounded.
+part proofs/balance
+
 import ./space { Cut, Point, Region }
 import ./weights
 
@@ -12,10 +14,11 @@ pub data Shares { below: Capacity, above: Capacity }
 // to the preferred position.
 pub fn best_position<n>(points: [Point<n>], axis: Size, shares: Shares, preferred: Int) -> Int {
   require axis < n
+  proved require weights.are_in_range(points)
   claim is_best(points, axis, result, shares.below, shares.above)
   claim is_nearest(points, axis, result, shares.below, shares.above, preferred)
 
-  total = points.sum(point => point.weight)
+  total = weights.add_up(points)
   capacity = i128(shares.below) + shares.above
   if total == 0 or capacity == 0 { return preferred }
 
@@ -28,14 +31,26 @@ pub fn best_position<n>(points: [Point<n>], axis: Size, shares: Shares, preferre
   excess = surplus(near.weight_through, total, shares)
   first = if shortfall <= excess { near.gap_start } else { pivot + 1 }
   last = if excess <= shortfall { near.gap_end } else { pivot }
+
+  // The best positions are exactly those from first to last.
+  proof pivot_straddles_share(near.weight_before, near.weight_through, total, shares, fair_weight)
+  prove every other: Int {
+    miss = imbalance(points, axis, other, shares.below, shares.above)
+    miss >= min(shortfall, excess) and (miss == min(shortfall, excess)) == (first <= other <= last)
+  } by {
+    imbalance_grows(points, axis, pivot, other, shares)
+  }
+
   preferred.clamp(first, last)
 }
 
 // Whether neither side of a cut is over its share of the weight by more than the tolerance.
 pub fn is_balanced<n>(points: [Point<n>], cut: Cut<n>, shares: Shares, tolerance: Percent) -> Bool {
+  proved require weights.are_in_range(points)
   claim result == is_within(points, cut, shares.below, shares.above, tolerance)
 
-  total = points.sum(point => point.weight)
+  total = weights.add_up(points)
+  prove weights.weight_below(points, cut.axis, cut.position) <= total
   weight_below = points.sum(point => if cut.has_below(point.at) { point.weight } else { 0 })
   excess = surplus(weight_below, total, shares)
   is_at_most(excess, tolerance, i128(total) * shares.below)
@@ -56,6 +71,9 @@ fn is_at_most(amount: i128, percent: Percent, base: i128) -> Bool {
 
 // Returns how far the weight below a cut is over its share, times the capacity of both sides.
 fn surplus(weight_below: Int, total: Int, shares: Shares) -> i128 {
+  require 0 <= weight_below <= total
+  claim result == weight_below * (shares.below + shares.above) - total * shares.below
+
   i128(weight_below) * shares.above - i128(total - weight_below) * shares.below
 }
 

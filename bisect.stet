@@ -3,9 +3,13 @@
 
 pub module
 
+// Valid input never ends the caller's program, so every sum and index has to be proved.
+must not panic
+
 import ./balance
 import ./space { Cut }
 import ./tree
+import ./weights { max_int }
 
 pub type Weight = space.Weight
 pub type Point<n> = space.Point<n>
@@ -52,6 +56,7 @@ pub type Layout<n> {
   pub readonly capacities: List<Capacity>,
   cuts: List<Cut<n>>,
 } where capacities.size == cuts.size + 1
+  claim 0 < @capacities.sum() <= max_int
 
 // Divides the box among the workers, so that each one's weight follows its capacity.
 pub fn divide<n>(box: Region<n>, points: [Point<n>], capacities: [Capacity]) -> Layout<n>
@@ -188,6 +193,9 @@ fn migrate<n>(cuts: [Cut<n>], points: [Point<n>], edit owners: [Worker]) -> List
 }
 
 fn check_capacities(capacities: [Capacity]) fails Problem {
+  claim succeeds == (0 < capacities.sum() <= Int.max_value())
+  claim if succeeds { capacities.size > 0 }
+
   var total = 0
   for capacity in capacities {
     total = total.checked_add(capacity) else fail :too_much_capacity

@@ -88,12 +88,7 @@ pub fn touches<n>(a: Region<n>, b: Region<n>, contact: Contact) -> Bool {
 
 // Whether there's a gap between two regions.
 fn are_apart<n>(a: Region<n>, b: Region<n>) -> Bool {
-  // No step crosses the gap.
-  claim every from: [Int; n] {
-    every to: [Int; n] {
-      if result and a.contains(from) and b.contains(to) { not is_step(from, to, :anywhere) }
-    }
-  }
+  claim result != every axis in 0..n { b.low[axis] <= a.high[axis] and a.low[axis] <= b.high[axis] }
 
   any axis in 0..n { a.high[axis] < b.low[axis] or b.high[axis] < a.low[axis] }
 }
@@ -114,11 +109,19 @@ spec fn is_step<n>(from: [Int; n], to: [Int; n], contact: Contact) -> Bool {
 
 // The first of the positions in a region that are nearest to another region.
 spec fn nearest<n>(region: Region<n>, other: Region<n>) -> [Int; n] {
+  opaque
+
+  claim every axis in 0..n {
+    result[axis] == max(region.low[axis], min(other.low[axis], region.high[axis] - 1))
+  }
+
   var at = region.low
   for axis in 0..n {
-    if at[axis] < region.high[axis] {
-      at[axis] = max(at[axis], min(other.low[axis], region.high[axis] - 1))
+    invariant every done in 0..axis {
+      at[done] == max(region.low[done], min(other.low[done], region.high[done] - 1))
     }
+
+    at[axis] = max(region.low[axis], min(other.low[axis], region.high[axis] - 1))
   }
 
   at

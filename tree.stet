@@ -6,7 +6,7 @@ part proofs/tree
 
 import ./balance { Capacity, Percent, Shares }
 import ./space { Contact, Cut, Point, Region }
-import ./weights
+import ./weights { max_int }
 
 // Makes fresh cuts that divide a region and its points. It reorders the points.
 pub fn build<n>(
@@ -15,6 +15,7 @@ pub fn build<n>(
   capacities: [Capacity],
 ) -> List<Cut<n>> {
   require n > 0, capacities.size > 0
+  proved require weights.are_in_range(points) and capacities.sum() <= max_int
   claim are_fresh(result, region, old points, capacities)
 
   // allow(deep-input): each level halves the workers, so there are fewer than 64 levels.
@@ -52,6 +53,7 @@ pub fn shift<n>(
   tolerance: Percent,
 ) {
   require capacities.size == cuts.size + 1
+  proved require weights.are_in_range(points) and capacities.sum() <= max_int
   claim are_shifted(old cuts, cuts, old points, capacities, tolerance)
 
   // allow(deep-input): each level halves the workers, so there are fewer than 64 levels.
@@ -136,6 +138,8 @@ pub fn add_touching<n>(
   contact: Contact,
   edit found: List<Size>,
 ) {
+  require first + cuts.size <= Size.max_items()
+
   // allow(deep-input): each level halves the workers, so there are fewer than 64 levels.
   decreases cuts.size
   claim every worker: Size {
@@ -155,6 +159,7 @@ pub fn add_touching<n>(
 
 fn shares_at(capacities: [Capacity], root: Size) -> Shares {
   require root < capacities.size
+  proved require capacities.sum() <= max_int
 
   Shares { below: capacities[..=root].sum(), above: capacities[root + 1..].sum() }
 }
@@ -165,6 +170,9 @@ fn partition<n>(edit points: [Point<n>], cut: Cut<n>) -> Size {
   claim result <= points.size
   claim is_permutation(points[..result], points_below(old points, cut))
   claim is_permutation(points[result..], points_above(old points, cut))
+  claim if weights.are_in_range(old points) {
+    weights.are_in_range(points[..result]) and weights.are_in_range(points[result..])
+  }
 
   var count: Size = 0
   for index in 0..points.size {
@@ -179,6 +187,7 @@ fn partition<n>(edit points: [Point<n>], cut: Cut<n>) -> Size {
   }
 
   proof sides_of_parted(points, cut, count)
+  proof parts_in_range(points, old points, count)
   count
 }
 

@@ -1,15 +1,26 @@
 // How the weight of some points lies along one axis.
 import ./space { Point }
 
+// A `proved require` has to use this, and call no ordinary code, not even Int.max_value().
+// Otherwise a program that imports the package can't prove its guards, and can't be released.
+pub const max_int = Int.max_value()
+
 const digit_bits = 8
 const bucket_count = 1 << digit_bits
+
+pub fn add_up<n>(points: [Point<n>]) -> Int {
+  proved require total_weight(points) <= max_int
+  claim result == total_weight(points)
+
+  points.sum(point => point.weight)
+}
 
 // Returns the coordinate at which the running weight along an axis first passes the limit, which
 // has to be less than the total. This is a radix selection: each pass over the points finds the
 // next digit of the answer. So it takes at most eight, however the points are ordered or crowded.
 pub fn quantile<n>(points: [Point<n>], axis: Size, limit: Int) -> Int {
   require axis < n
-  proved require 0 <= limit < total_weight(points)
+  proved require 0 <= limit < total_weight(points) <= max_int
   claim weight_below(points, axis, result) <= limit < weight_below(points, axis, result + 1)
 
   (least, greatest) = extent(points, axis)
@@ -55,6 +66,7 @@ fn extent<n>(points: [Point<n>], axis: Size) -> (Int, Int) {
 // Returns the weights in a row of buckets that begins at start. Each is 1 << shift positions wide.
 fn histogram<n>(points: [Point<n>], axis: Size, start: Int, shift: Int) -> [Int; bucket_count] {
   require axis < n, 0 <= shift <= 64 - digit_bits
+  proved require total_weight(points) <= max_int
   claim are_buckets(result, points, axis, start, shift)
 
   var buckets = [0; bucket_count]
@@ -77,6 +89,7 @@ pub data Surroundings { weight_before: Int, weight_through: Int, gap_start: Int,
 
 pub fn surroundings<n>(points: [Point<n>], axis: Size, pivot: Int) -> Surroundings {
   require axis < n
+  proved require total_weight(points) <= max_int
   claim are_surroundings(result, points, axis, pivot)
 
   var weight_before = 0, weight_through = 0, gap_start = Int.min_value(), gap_end = Int.max_value()
@@ -97,6 +110,13 @@ pub fn surroundings<n>(points: [Point<n>], axis: Size, pivot: Int) -> Surroundin
   }
 
   Surroundings { weight_before, weight_through, gap_start, gap_end }
+}
+
+// The weights add up to an Int, and there's room for a cut above every point.
+pub spec fn are_in_range<n>(points: [Point<n>]) -> Bool {
+  total_weight(points) <= max_int and every point in points {
+    every axis in 0..n { point.at[axis] < max_int }
+  }
 }
 
 pub spec fn total_weight<n>(points: [Point<n>]) -> Int {

@@ -22,6 +22,17 @@ proof fn weights_in_any_order<n>(a: [Point<n>], b: [Point<n>], axis: Int) {
   }
 }
 
+proof fn parts_in_range<n>(a: [Point<n>], b: [Point<n>], count: Int) {
+  require is_permutation(a, b), 0 <= count <= a.size
+  claim if weights.are_in_range(b) {
+    weights.are_in_range(a[..count]) and weights.are_in_range(a[count..])
+  }
+
+  prove weights.total_weight(a) == weights.total_weight(b)
+  prove weights.total_weight(a)
+    == weights.total_weight(a[..count]) + weights.total_weight(a[count..])
+}
+
 proof fn fresh_in_any_order<n>(
   cuts: [Cut<n>],
   region: Region<n>,

@@ -1,0 +1,39 @@
+#!/bin/sh
+# Adds the package to a new program, as a user would, and releases it. That release proves the
+# package's guards again for the program's own dimensions, which `stet prove` here doesn't show.
+set -eu
+package=$PWD
+work=$(mktemp -d)
+trap 'rm -rf "$work"' EXIT
+cd "$work"
+
+stet new . tool empty > /dev/null
+stet add "$package" local/bisect > added.txt 2>&1 || { cat added.txt; exit 1; }
+if grep "unproved guard" added.txt; then exit 1; fi
+
+cat > src/main.stet <<'END'
+must not panic
+
+import local/bisect { Point, Region }
+
+// Two points swap places, so both migrate.
+fn follows_a_swap<n>() -> Bool fails bisect.Problem {
+  require n > 0
+
+  (near, far) = (Point<n> { at: [10; n] }, Point<n> { at: [90; n] })
+  var layout = bisect.divide(Region<n> { low: [0; n], high: [100; n] }, [near, far], [1, 1])
+  var owners = layout.owners([near, far])
+  layout.rebalance([far, near], edit owners).size == 2
+    and layout.reassign([near, far], edit owners).size == 2
+    and layout.cells().size == 2
+    and layout.neighbors(0) == [1]
+}
+
+fn main() -> u8 {
+  works = (follows_a_swap<2>() and follows_a_swap<6>()) catch _ { false }
+  if works { 0 } else { 1 }
+}
+END
+
+stet release
+out/main
