@@ -62,6 +62,7 @@ pub type Layout<n> {
 pub fn divide<n>(box: Region<n>, points: [Point<n>], capacities: [Capacity]) -> Layout<n>
     fails Problem {
   require n > 0
+  claim terminates
   claim succeeds
     == (not box.is_empty()
       and 0 < capacities.sum() <= Int.max_value()
@@ -79,6 +80,7 @@ pub fn divide<n>(box: Region<n>, points: [Point<n>], capacities: [Capacity]) -> 
 // Returns a worker's cell, which may be empty.
 pub fn Layout.cell<n>(self, worker: Worker) -> Region<n> {
   require worker < @capacities.size
+  claim terminates
 
   // A cell has just the positions that its worker owns, so no two cells overlap.
   claim every at: [Int; n] { result.contains(at) == (@owner(at) == worker) }
@@ -88,6 +90,8 @@ pub fn Layout.cell<n>(self, worker: Worker) -> Region<n> {
 
 // Returns every worker's cell.
 pub fn Layout.cells<n>(self) -> List<Region<n>> {
+  claim terminates
+
   // The cells cover the box, and nothing else, with each position in its owner's cell alone.
   claim result.size == @capacities.size
   claim every worker, cell in result {
@@ -100,6 +104,7 @@ pub fn Layout.cells<n>(self) -> List<Region<n>> {
 // Returns the other workers whose cells touch this one's, in order.
 pub fn Layout.neighbors<n>(self, worker: Worker, contact: Contact = :face) -> List<Worker> {
   require worker < @capacities.size
+  claim terminates
 
   claim every other in 0..@capacities.size {
     result.has(other) == (other != worker and space.touches(@cell(other), @cell(worker), contact))
@@ -114,6 +119,7 @@ pub fn Layout.neighbors<n>(self, worker: Worker, contact: Contact = :face) -> Li
 
 // Returns the worker whose cell has this position, or none if it's outside the box.
 pub fn Layout.owner<n>(self, at: [Int; n]) -> Worker? {
+  claim terminates
   claim (result is not none) == @box.contains(at)
   claim if result is some(worker) { worker < @capacities.size }
 
@@ -122,6 +128,7 @@ pub fn Layout.owner<n>(self, at: [Int; n]) -> Worker? {
 
 // Returns the owner of each point.
 pub fn Layout.owners<n>(self, points: [Point<n>]) -> List<Worker> fails Problem {
+  claim terminates
   claim succeeds == points.all(point => @box.contains(point.at))
   claim if succeeds { @are_owners(result, points) }
 
@@ -140,6 +147,7 @@ pub fn Layout.rebalance<n>(
   edit owners: [Worker],
   tolerance: Percent = 5,
 ) -> List<Migration> fails Problem {
+  claim terminates
   claim succeeds == (owners.size == points.size and are_acceptable(@box, points))
   claim if succeeds {
     @are_owners(owners, points) and are_the_changes(result, old owners, owners)
@@ -163,6 +171,7 @@ pub fn Layout.rebalance<n>(
 // a new call of divide, this says how to get there from the old layout.
 pub fn Layout.reassign<n>(self, points: [Point<n>], edit owners: [Worker]) -> List<Migration>
     fails Problem {
+  claim terminates
   claim succeeds == (owners.size == points.size and are_acceptable(@box, points))
   claim if succeeds {
     @are_owners(owners, points) and are_the_changes(result, old owners, owners)
