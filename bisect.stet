@@ -112,6 +112,9 @@ pub fn Layout.neighbors<n>(self, worker: Worker, contact: Contact = :face) -> Li
 
   claim every other in result { other < @capacities.size }
 
+  // They're in order, and none is listed twice.
+  claim tree.is_rising(result)
+
   var found = List<Worker>()
   tree.add_touching(@cuts, @box, 0, @cell(worker), contact, edit found)
   found.filter(other => other != worker)

@@ -149,6 +149,10 @@ pub fn add_touching<n>(
           and space.touches(cell(cuts, region, worker - first), target, contact)))
   }
 
+  claim if is_rising(old found) and (every worker in old found { worker < first }) {
+    is_rising(found) and every worker in found { worker <= first + cuts.size }
+  }
+
   if not space.touches(region, target, contact) { return }
   if cuts.is_empty() { return found.push(first) }
   root = cuts.size / 2
@@ -189,6 +193,12 @@ fn partition<n>(edit points: [Point<n>], cut: Cut<n>) -> Size {
   proof sides_of_parted(points, cut, count)
   proof parts_in_range(points, old points, count)
   count
+}
+
+pub spec fn is_rising(workers: [Size]) -> Bool {
+  every later in 0..workers.size {
+    every earlier in 0..later { workers[earlier] < workers[later] }
+  }
 }
 
 // The worker that a position falls to.
