@@ -9,7 +9,7 @@ SPEC.md is silent on these, so each has a decision that the owner may want to ch
 - **When is a cut "unbalanced"?** When one side has more than its share of the weight in the cut's own region, by more than a tolerance that the caller picks.
 
 ## Rules that must always hold
-1. Every position in the box is in exactly one cell, even on a border, and no cell reaches outside the box.
+1. Every position in the box is in exactly one cell, even on a border, and no cell reaches outside the box. Even an empty cell has its corners in the box or on its edge, with `high` never below `low`, so the cells' areas add up to the box's.
 2. A point's owner is the worker whose cell it's in.
 3. A fresh cut crosses the longest side of its region, and no other position on that axis balances better.
 4. Rebalancing leaves a balanced cut where it is, and moves an unbalanced one no further than its best balance takes.

@@ -56,6 +56,7 @@ pub type Layout<n> {
   pub readonly capacities: List<Capacity>,
   cuts: List<Cut<n>>,
 } where capacities.size == cuts.size + 1
+  claim every axis in 0..n { @box.low[axis] < @box.high[axis] }
   claim 0 < @capacities.sum() <= max_int
 
 // Divides the box among the workers, so that each one's weight follows its capacity.
@@ -85,6 +86,10 @@ pub fn Layout.cell<n>(self, worker: Worker) -> Region<n> {
   // A cell has just the positions that its worker owns, so no two cells overlap.
   claim every at: [Int; n] { result.contains(at) == (@owner(at) == worker) }
 
+  // Even an empty cell has its corners in the box, and no side of negative length.
+  claim space.is_part_of(result, @box)
+  claim result == tree.parts(@cuts, @box)[worker]
+
   tree.cell(@cuts, @box, worker)
 }
 
@@ -98,7 +103,14 @@ pub fn Layout.cells<n>(self) -> List<Region<n>> {
     every at: [Int; n] { cell.contains(at) == (@owner(at) == worker) }
   }
 
-  List.filled_by(@capacities.size, worker => @cell(worker))
+  // Their areas or volumes add up to the box's, and the empty ones needn't be left out.
+  claim every cell in result { space.is_part_of(cell, @box) }
+  claim result.sum(cell => space.volume(cell, n)) == space.volume(@box, n)
+
+  cells = List.filled_by(@capacities.size, worker => @cell(worker))
+  prove cells == tree.parts(@cuts, @box)
+  proof tree.parts_add_up(@cuts, @box)
+  cells
 }
 
 // Returns the other workers whose cells touch this one's, in order.

@@ -23,6 +23,12 @@ pub fn Region.contains<n>(self, at: [Int; n]) -> Bool {
 }
 
 pub fn Region.is_empty<n>(self) -> Bool {
+  claim if result {
+    every at: [Int; n] { not @contains(at) }
+  } else {
+    @contains(@low)
+  }
+
   any axis in 0..n { @high[axis] <= @low[axis] }
 }
 
@@ -91,6 +97,21 @@ fn are_apart<n>(a: Region<n>, b: Region<n>) -> Bool {
   claim result != every axis in 0..n { b.low[axis] <= a.high[axis] and a.low[axis] <= b.high[axis] }
 
   any axis in 0..n { a.high[axis] < b.low[axis] or b.high[axis] < a.low[axis] }
+}
+
+// Both corners are within the whole or on its edge, and high is never below low.
+pub spec fn is_part_of<n>(part: Region<n>, whole: Region<n>) -> Bool {
+  every axis in 0..n {
+    whole.low[axis] <= part.low[axis] <= part.high[axis] <= whole.high[axis]
+  }
+}
+
+// The product of a region's first few sides. With all n, it's the length, the area or the volume.
+pub spec fn volume<n>(region: Region<n>, sides: Int) -> Int {
+  require 0 <= sides <= n
+
+  if sides == 0 { return 1 }
+  volume(region, sides - 1) * (region.high[sides - 1] - region.low[sides - 1])
 }
 
 pub spec fn is_longest<n>(region: Region<n>, axis: Int) -> Bool {

@@ -119,6 +119,9 @@ pub fn cell<n>(cuts: [Cut<n>], region: Region<n>, worker: Size) -> Region<n> {
     region.low[axis] <= result.low[axis] and result.high[axis] <= region.high[axis]
   }
 
+  claim if space.is_part_of(region, region) { space.is_part_of(result, region) }
+  claim result == parts(cuts, region)[worker]
+
   if cuts.is_empty() { return region }
   root = cuts.size / 2
   (below, above) = space.split(region, cuts[root])
@@ -199,6 +202,16 @@ pub spec fn is_rising(workers: [Size]) -> Bool {
   every later in 0..workers.size {
     every earlier in 0..later { workers[earlier] < workers[later] }
   }
+}
+
+// Every worker's part of the region.
+pub spec fn parts<n>(cuts: [Cut<n>], region: Region<n>) -> [Region<n>] {
+  claim result.size == cuts.size + 1
+
+  if cuts.size == 0 { return [region] }
+  root = cuts.size / 2
+  (below, above) = space.split(region, cuts[root])
+  parts(cuts[..root], below) + parts(cuts[root + 1..], above)
 }
 
 // The worker that a position falls to.

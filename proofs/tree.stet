@@ -1,5 +1,44 @@
-// The code reorders the points as it goes. These lemmas say that their order doesn't matter.
 part of tree
+
+pub proof fn parts_add_up<n>(cuts: [Cut<n>], region: Region<n>) {
+  require space.is_part_of(region, region)
+  claim parts(cuts, region).sum(part => space.volume(part, n)) == space.volume(region, n)
+
+  if cuts.size == 0 { return }
+  root = cuts.size / 2
+  (below, above) = space.split(region, cuts[root])
+  halves_add_up(region, below, above, cuts[root].axis, n)
+  parts_add_up(cuts[..root], below)
+  parts_add_up(cuts[root + 1..], above)
+}
+
+// The halves share every side but the one that was cut.
+proof fn halves_add_up<n>(
+  whole: Region<n>,
+  below: Region<n>,
+  above: Region<n>,
+  axis: Int,
+  sides: Int,
+) {
+  require 0 <= axis < n, 0 <= sides <= n
+  require below.low == whole.low, above.high == whole.high, below.high[axis] == above.low[axis]
+  require every other in 0..n {
+    other == axis
+      or (below.high[other] == whole.high[other] and above.low[other] == whole.low[other])
+  }
+
+  spec volume = space.volume(whole, sides)
+  claim if axis < sides {
+    space.volume(below, sides) + space.volume(above, sides) == volume
+  } else {
+    space.volume(below, sides) == volume and space.volume(above, sides) == volume
+  }
+
+  if sides > 0 { halves_add_up(whole, below, above, axis, sides - 1) }
+}
+
+// The code reorders the points as it goes. The rest of these lemmas say that their order doesn't
+// matter.
 
 proof fn sides_of_parted<n>(points: [Point<n>], cut: Cut<n>, count: Int) {
   require 0 <= count <= points.size

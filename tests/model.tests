@@ -119,6 +119,11 @@ fn expect_same<n>(layout: Layout<n>, model: Tree, box: Region<n>) {
   cells = layout.cells()
   positions = positions_in(box)
   expect cells.sum(cell => positions_in(cell).size) == positions.size
+  for cell in cells {
+    for axis in 0..n {
+      expect box.low[axis] <= cell.low[axis] <= cell.high[axis] <= box.high[axis]
+    }
+  }
 
   var across_faces = cells.map(_ => Set<Int>()), anywhere = cells.map(_ => Set<Int>())
   steps = positions_in(Region<n> { low: [-1; n], high: [2; n] })
