@@ -58,6 +58,7 @@ pub type Layout<n> {
 } where capacities.size == cuts.size + 1
   claim every axis in 0..n { @box.low[axis] < @box.high[axis] }
   claim 0 < @capacities.sum() <= max_int
+  claim tree.shuts_out_idle(@cuts, @capacities)
 
 // Divides the box among the workers, so that each one's weight follows its capacity.
 pub fn divide<n>(box: Region<n>, points: [Point<n>], capacities: [Capacity]) -> Layout<n>
@@ -86,6 +87,8 @@ pub fn Layout.cell<n>(self, worker: Worker) -> Region<n> {
   // A cell has just the positions that its worker owns, so no two cells overlap.
   claim every at: [Int; n] { result.contains(at) == (@owner(at) == worker) }
 
+  claim if @capacities[worker] == 0 { result.is_empty() }
+
   // Even an empty cell has its corners in the box, and no side of negative length.
   claim space.is_part_of(result, @box)
   claim result == tree.parts(@cuts, @box)[worker]
@@ -103,14 +106,14 @@ pub fn Layout.cells<n>(self) -> List<Region<n>> {
     every at: [Int; n] { cell.contains(at) == (@owner(at) == worker) }
   }
 
+  claim result == tree.parts(@cuts, @box)
+
   // Their areas or volumes add up to the box's, and the empty ones needn't be left out.
   claim every cell in result { space.is_part_of(cell, @box) }
   claim result.sum(cell => space.volume(cell, n)) == space.volume(@box, n)
 
-  cells = List.filled_by(@capacities.size, worker => @cell(worker))
-  prove cells == tree.parts(@cuts, @box)
   proof tree.parts_add_up(@cuts, @box)
-  cells
+  List.filled_by(@capacities.size, worker => @cell(worker))
 }
 
 // Returns the other workers whose cells touch this one's, in order.
@@ -138,6 +141,10 @@ pub fn Layout.owner<n>(self, at: [Int; n]) -> Worker? {
   claim (result is not none) == @box.contains(at)
   claim if result is some(worker) { worker < @capacities.size }
 
+  // A worker with no capacity owns nothing, so no call gives it a point.
+  claim if result is some(worker) { @capacities[worker] > 0 }
+
+  proof tree.falls_to_a_capacity(@cuts, @capacities, at)
   if @box.contains(at) { tree.owner(@cuts, at) } else { none }
 }
 

@@ -6,7 +6,7 @@ part proofs/tree
 
 import ./balance { Capacity, Percent, Shares }
 import ./space { Contact, Cut, Point, Region }
-import ./weights { max_int }
+import ./weights { max_int, min_int }
 
 // Makes fresh cuts that divide a region and its points. It reorders the points.
 pub fn build<n>(
@@ -17,6 +17,7 @@ pub fn build<n>(
   require n > 0, capacities.size > 0
   proved require weights.are_in_range(points) and capacities.sum() <= max_int
   claim are_fresh(result, region, old points, capacities)
+  claim shuts_out_idle(result, capacities)
 
   // allow(deep-input): each level halves the workers, so there are fewer than 64 levels.
   decreases capacities.size
@@ -28,6 +29,8 @@ pub fn build<n>(
   axis = space.longest_axis(region)
   preferred = balance.proportional_position(region, axis, shares)
   cut = Cut<n> { axis, position: balance.best_position(points, axis, shares, preferred) }
+  proof balance.far_cut_is_exact(points, Cut<n> { axis, position: preferred }, shares, 0)
+  prove if shares.below == 0 or shares.above == 0 { cut.position == preferred }
 
   (below, above) = space.split(region, cut)
   count = partition(edit points, cut)
@@ -55,6 +58,7 @@ pub fn shift<n>(
   require capacities.size == cuts.size + 1
   proved require weights.are_in_range(points) and capacities.sum() <= max_int
   claim are_shifted(old cuts, cuts, old points, capacities, tolerance)
+  claim if shuts_out_idle(old cuts, capacities) { shuts_out_idle(cuts, capacities) }
 
   // allow(deep-input): each level halves the workers, so there are fewer than 64 levels.
   decreases cuts.size
@@ -63,6 +67,7 @@ pub fn shift<n>(
   root = cuts.size / 2
   shares = shares_at(capacities, root)
   cut = cuts[root]
+  proof balance.far_cut_is_exact(points, cut, shares, tolerance)
   if not balance.is_balanced(points, cut, shares, tolerance) {
     cuts[root].position = balance.best_position(points, cut.axis, shares, cut.position)
   }
@@ -245,6 +250,19 @@ pub spec fn are_fresh<n>(
     and balance.is_best(points, cut.axis, cut.position, lower.sum(), upper.sum())
     and are_fresh(cuts[..root], below, points_below(points, cut), lower)
     and are_fresh(cuts[root + 1..], above, points_above(points, cut), upper)
+}
+
+// Wherever one side of a cut has no capacity, the cut is so far out that nothing falls to that
+// side.
+pub spec fn shuts_out_idle<n>(cuts: [Cut<n>], capacities: [Capacity]) -> Bool {
+  if capacities.size != cuts.size + 1 { return false }
+  if cuts.size == 0 { return true }
+  root = cuts.size / 2
+  position = cuts[root].position
+  (lower, upper) = (capacities[..=root], capacities[root + 1..])
+  (if lower.sum() == 0 { position == min_int } else { upper.sum() > 0 or position == max_int })
+    and shuts_out_idle(cuts[..root], lower)
+    and shuts_out_idle(cuts[root + 1..], upper)
 }
 
 // Every cut has followed the rule for rebalancing, with the points that the moved cuts around it

@@ -1,8 +1,9 @@
 // How the weight of some points lies along one axis.
 import ./space { Point }
 
-// A `proved require` has to use this, and call no ordinary code, not even Int.max_value().
-// Otherwise a program that imports the package can't prove its guards, and can't be released.
+// A `proved require` or a type's claim has to use these, and call no ordinary code, not even
+// Int.max_value(). Otherwise a program that imports the package can't be released.
+pub const min_int = Int.min_value()
 pub const max_int = Int.max_value()
 
 const digit_bits = 8

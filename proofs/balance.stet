@@ -1,5 +1,26 @@
-// The products that best_position's proof needs, each on its own so that the search stays short.
+// Facts about products, each on its own so that the search stays short. A program that imports the
+// package has to find these proofs again.
 part of balance
+
+// If a side has no capacity, a cut that's beyond every point is perfectly balanced.
+pub proof fn far_cut_is_exact<n>(
+  points: [Point<n>],
+  cut: Cut<n>,
+  shares: Shares,
+  tolerance: Percent,
+) {
+  require weights.are_in_range(points)
+
+  spec is_far = (shares.below == 0 and cut.position == weights.min_int)
+    or (shares.above == 0 and cut.position == weights.max_int)
+  claim if is_far {
+    imbalance(points, cut.axis, cut.position, shares.below, shares.above) == 0
+      and is_within(points, cut, shares.below, shares.above, tolerance)
+  }
+
+  prove weights.weight_below(points, cut.axis, weights.min_int) == 0
+  prove weights.weight_below(points, cut.axis, weights.max_int) == weights.total_weight(points)
+}
 
 // The share lies between the weight before the pivot and the weight through it.
 proof fn pivot_straddles_share(before: Int, through: Int, total: Int, shares: Shares, fair: Int) {

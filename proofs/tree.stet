@@ -1,5 +1,16 @@
 part of tree
 
+pub proof fn falls_to_a_capacity<n>(cuts: [Cut<n>], capacities: [Capacity], at: [Int; n]) {
+  require shuts_out_idle(cuts, capacities), capacities.sum() > 0
+  claim if (every axis in 0..n { at[axis] < max_int }) { capacities[falls_to(cuts, at)] > 0 }
+
+  if cuts.size == 0 { return }
+  root = cuts.size / 2
+  (lower, upper) = (capacities[..=root], capacities[root + 1..])
+  if lower.sum() > 0 { falls_to_a_capacity(cuts[..root], lower, at) }
+  if upper.sum() > 0 { falls_to_a_capacity(cuts[root + 1..], upper, at) }
+}
+
 pub proof fn parts_add_up<n>(cuts: [Cut<n>], region: Region<n>) {
   require space.is_part_of(region, region)
   claim parts(cuts, region).sum(part => space.volume(part, n)) == space.volume(region, n)
