@@ -115,6 +115,28 @@ proof fn fresh_in_any_order<n>(
   )
 }
 
+proof fn one_shifted_in_any_order<n>(
+  before: Cut<n>,
+  after: Cut<n>,
+  a: [Point<n>],
+  b: [Point<n>],
+  below: Int,
+  above: Int,
+  tolerance: Int,
+) {
+  require is_permutation(a, b), is_shifted(before, after, a, below, above, tolerance)
+  claim is_shifted(before, after, b, below, above, tolerance)
+
+  // Taking these one at a time keeps the search short, even on a line.
+  weights_in_any_order(a, b, before.axis)
+  prove balance.is_within(a, before, below, above, tolerance)
+    == balance.is_within(b, before, below, above, tolerance)
+  prove every position: Int {
+    balance.imbalance(a, before.axis, position, below, above)
+      == balance.imbalance(b, before.axis, position, below, above)
+  }
+}
+
 proof fn shifted_in_any_order<n>(
   before: [Cut<n>],
   after: [Cut<n>],
@@ -129,7 +151,8 @@ proof fn shifted_in_any_order<n>(
   if before.size == 0 { return }
   root = before.size / 2
   cut = after[root]
-  weights_in_any_order(a, b, cut.axis)
+  (below, above) = (capacities[..=root].sum(), capacities[root + 1..].sum())
+  one_shifted_in_any_order(before[root], cut, a, b, below, above, tolerance)
 
   // Each side gets the same points from both lists, so the induction applies to it.
   sides_in_any_order(a, b, cut)

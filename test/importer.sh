@@ -30,7 +30,8 @@ fn follows_a_swap<n>() -> Bool fails bisect.Problem {
 }
 
 fn main() -> u8 {
-  works = (follows_a_swap<2>() and follows_a_swap<6>()) catch _ { false }
+  works = (follows_a_swap<1>() and follows_a_swap<2>() and follows_a_swap<3>()
+    and follows_a_swap<6>()) catch _ { false }
   if works { 0 } else { 1 }
 }
 END
