@@ -15,7 +15,7 @@ SPEC.md is silent on these, so each has a decision that the owner may want to ch
 4. Rebalancing leaves a balanced cut where it is, and moves an unbalanced one no further than its best balance takes.
 5. Rebalancing lists exactly the points whose owner changed, each once, with its old and its new owner.
 6. Two workers are neighbors exactly when their cells touch. Each is listed once, in order of worker.
-7. A call that's refused changes nothing.
+7. Valid input is always accepted, and never panics or hangs. A call that's refused changes nothing, and names a problem that its input really has.
 8. A worker with a capacity of 0 has an empty cell, however the cuts move, so it gets no weight and no points.
 
 ## Other rules
@@ -24,5 +24,6 @@ SPEC.md is silent on these, so each has a decision that the owner may want to ch
 - Of several best positions, a fresh cut takes the one nearest to dividing the side's length by capacity. That target leaves each side that has any capacity at least one position, if the length allows.
 - A point may weigh 0, and still has an owner and migrates.
 - A balanced cut stays even if another cut moves past it. The cells on its far side are then empty, until there's enough work to unbalance it.
+- If several points are outside the box, the first is reported.
 - An empty cell has no neighbors.
 - `owners` may name workers that the layout doesn't have, as it does after there come to be fewer. Their points migrate.

@@ -69,6 +69,15 @@ pub fn divide<n>(box: Region<n>, points: [Point<n>], capacities: [Capacity]) -> 
     == (not box.is_empty()
       and 0 < capacities.sum() <= Int.max_value()
       and are_acceptable(box, points))
+  claim if fails problem {
+    match problem {
+      :empty_box => box.is_empty()
+      :no_capacity => capacities.sum() == 0
+      :too_much_capacity => capacities.sum() > Int.max_value()
+      else => is_wrong_with(problem, box, points)
+    }
+  }
+
   claim if succeeds { result.box == box and result.capacities == capacities }
   claim if succeeds { tree.are_fresh(result.cuts, box, points, capacities) }
 
@@ -153,6 +162,7 @@ pub fn Layout.owners<n>(self, points: [Point<n>]) -> List<Worker> fails Problem 
   claim terminates
   claim succeeds == points.all(point => @box.contains(point.at))
   claim if succeeds { @are_owners(result, points) }
+  claim if fails problem { is_wrong_with(problem, @box, points) }
 
   var owners = List<Worker>()
   for index, point in points { owners.push(@owner(point.at) else fail :outside_box(index)) }
@@ -179,6 +189,14 @@ pub fn Layout.rebalance<n>(
     tree.are_shifted(old @cuts, @cuts, points, @capacities, tolerance)
   }
 
+  claim if fails problem {
+    if problem is :wrong_owner_count {
+      owners.size != points.size
+    } else {
+      is_wrong_with(problem, @box, points)
+    }
+  }
+
   claim if fails { self == old self and owners == old owners }
   claim @box == old @box and @capacities == old @capacities
 
@@ -197,6 +215,14 @@ pub fn Layout.reassign<n>(self, points: [Point<n>], edit owners: [Worker]) -> Li
   claim succeeds == (owners.size == points.size and are_acceptable(@box, points))
   claim if succeeds {
     @are_owners(owners, points) and are_the_changes(result, old owners, owners)
+  }
+
+  claim if fails problem {
+    if problem is :wrong_owner_count {
+      owners.size != points.size
+    } else {
+      is_wrong_with(problem, @box, points)
+    }
   }
 
   claim if fails { owners == old owners }
@@ -237,6 +263,7 @@ fn check_capacities(capacities: [Capacity]) fails Problem {
 
 fn check_points<n>(box: Region<n>, points: [Point<n>]) fails Problem {
   claim succeeds == are_acceptable(box, points)
+  claim if fails problem { is_wrong_with(problem, box, points) }
 
   var total = 0
   for index, point in points {
@@ -250,6 +277,17 @@ fn check_points<n>(box: Region<n>, points: [Point<n>]) fails Problem {
 pub spec fn are_acceptable<n>(box: Region<n>, points: [Point<n>]) -> Bool {
   (every point in points { box.contains(point.at) })
     and points.sum(point => point.weight) <= Int.max_value()
+}
+
+// The points really have this problem. If it names one, that's the first outside the box.
+pub spec fn is_wrong_with<n>(problem: Problem, box: Region<n>, points: [Point<n>]) -> Bool {
+  match problem {
+    :outside_box(index) => index < points.size
+      and not box.contains(points[index].at)
+      and every earlier in 0..index { box.contains(points[earlier].at) }
+    :too_much_weight => points.sum(point => point.weight) > Int.max_value()
+    else => false
+  }
 }
 
 pub spec fn Layout.are_owners<n>(self, owners: [Worker], points: [Point<n>]) -> Bool {

@@ -71,6 +71,17 @@ test "bad input is refused" {
   expect divide(field, [], [1]).owners([point(0, 0), point(0, -1)]) fails :outside_box(1)
 }
 
+fn message(problem: Problem) -> Text { "{problem}" }
+
+test message {
+  :empty_box         => "the box is empty, since high isn't above low on every axis"
+  :no_capacity       => "no worker has any capacity"
+  :too_much_capacity => "the capacities add up to more than an Int holds"
+  :too_much_weight   => "the weights add up to more than an Int holds"
+  :outside_box(3)    => "point 3 is outside the box, which doesn't include its high edges"
+  :wrong_owner_count => "there has to be one owner for each point"
+}
+
 test "cells that meet at a corner are neighbors only if that's asked for" {
   layout = divide(field, [], [1, 1, 1, 1])
   expect layout.neighbors(0) == [1, 2] and layout.neighbors(3) == [1, 2]
