@@ -188,6 +188,7 @@ fn partition<n>(edit points: [Point<n>], cut: Cut<n>) -> Size {
 
   var count: Size = 0
   for index in 0..points.size {
+    // Swapping loses no point.
     invariant count <= index and is_permutation(points, old points)
 
     // Of the points seen so far, those below the cut come first.

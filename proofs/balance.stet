@@ -17,9 +17,6 @@ pub proof fn far_cut_is_exact<n>(
     imbalance(points, cut.axis, cut.position, shares.below, shares.above) == 0
       and is_within(points, cut, shares.below, shares.above, tolerance)
   }
-
-  prove weights.weight_below(points, cut.axis, weights.min_int) == 0
-  prove weights.weight_below(points, cut.axis, weights.max_int) == weights.total_weight(points)
 }
 
 // The share lies between the weight before the pivot and the weight through it.

@@ -77,10 +77,6 @@ proof fn parts_in_range<n>(a: [Point<n>], b: [Point<n>], count: Int) {
   claim if weights.are_in_range(b) {
     weights.are_in_range(a[..count]) and weights.are_in_range(a[count..])
   }
-
-  prove weights.total_weight(a) == weights.total_weight(b)
-  prove weights.total_weight(a)
-    == weights.total_weight(a[..count]) + weights.total_weight(a[count..])
 }
 
 proof fn fresh_in_any_order<n>(
@@ -127,14 +123,8 @@ proof fn one_shifted_in_any_order<n>(
   require is_permutation(a, b), is_shifted(before, after, a, below, above, tolerance)
   claim is_shifted(before, after, b, below, above, tolerance)
 
-  // Taking these one at a time keeps the search short, even on a line.
+  // The rule sees the points only through their weights.
   weights_in_any_order(a, b, before.axis)
-  prove balance.is_within(a, before, below, above, tolerance)
-    == balance.is_within(b, before, below, above, tolerance)
-  prove every position: Int {
-    balance.imbalance(a, before.axis, position, below, above)
-      == balance.imbalance(b, before.axis, position, below, above)
-  }
 }
 
 proof fn shifted_in_any_order<n>(
