@@ -36,6 +36,8 @@ point 2 goes from worker 1 to 0
 
 `stet run demo/main.stet` draws the cells as two flocks cross a field.
 
+Releasing your program takes a few seconds longer the first time, while Stet proves that the package can't panic in your number of dimensions.
+
 ## Calls
 The `2` is the number of dimensions, and can be any number from 1 up. Workers and points are known by their positions in your lists.
 
@@ -55,22 +57,34 @@ A call fails with a `Problem` if the box is empty, a point is outside it, no wor
 ## How it cuts
 - **A fresh cut** crosses the longest side of its region, with the first half of the region's workers below it and the rest above. It goes where the weight on each side is nearest to that side's share by capacity. Points with the same coordinate on that axis stay together, so a heavy point or a row of points can leave even the best cut uneven.
 - **A cut is unbalanced** if one side is over its share by more than `tolerance` percent. It then moves along its axis to the nearest best position. Each cut is judged within its own region, so the slack can add up: eight workers are three cuts deep, and at 5% one of them can be 16% over.
-- **Cuts keep their axes,** so cells can grow thin after a long drift. To start afresh, or to change the workers, call `divide` again, and then `reassign` on the new layout to get the migrations.
+- **Cuts keep their axes,** so cells can grow thin after a long drift. To start afresh, or to change the workers, call `divide` again, and then `reassign` on the new layout to get the migrations. To drain a worker, do that with its capacity at 0.
 
 Dividing and rebalancing take time in proportion to points × log(workers), and one temporary copy of the points. With a million points and 1,024 workers, each took about 0.1 s on one core (bench/main.stet).
 
 ## What's proved
-For two and three dimensions, and for calls that return:
+For one to four dimensions:
 - Every position in the box has one owner, and is in that worker's cell and no other. No cell has a position outside the box.
+- Every cell, even an empty one, has its corners in the box or on its edge, and `high` is never below `low`. The lengths, areas or volumes of all the cells add up to the box's.
 - Each fresh cut crosses the longest side of its region, and no position on that axis balances better.
 - Rebalancing leaves each balanced cut where it is, and puts every other at the nearest of the best positions on its axis.
 - After `rebalance` or `reassign`, `owners` is right for every point, and the migrations are exactly its changes, each once and in order.
-- Two workers are neighbors exactly when one step can lead from one's cell to the other's.
-- `divide`, `owners`, `rebalance` and `reassign` accept all valid input, and a refused call changes nothing.
+- A worker with a capacity of 0 has an empty cell, however the cuts move, so no call gives it a point.
+- Two workers are neighbors exactly when one step can lead from one's cell to the other's. Each is listed once, in order.
+- `divide`, `owners`, `rebalance` and `reassign` accept all valid input. A refused call changes nothing, and its input really has the `Problem` that it fails with.
+- Every call ends, and none overflows or panics, apart from the caller's bugs above.
+
+Where the proofs stop:
+- They don't cover running out of memory, or how long a call takes.
+- They go by `Region.contains` for what's inside a box or a cell. That one line is only tested.
+- With five or more dimensions, your own release proves that the package doesn't panic, and `must not panic` in your program accepts it. To rely on another rule there, claim it on a function of yours that calls the package.
+
+## What's checked at run time
+The caller's bugs: a negative weight, capacity or tolerance, and a worker that doesn't exist.
 
 ## What's only tested
-- One and four dimensions, which run the same code.
-- Which of several equally good cuts `divide` picks, the order of neighbors, and which `Problem` a call fails with.
-- That no call overflows or hangs. Sums that aren't proved to fit are checked at run time, and tests use coordinates, weights and capacities as large as an Int.
+- Which of several longest sides, and which of several equally good positions, `divide` picks. That includes dividing the space by capacity where there's no weight.
+- That rebalancing again with the same points changes nothing.
+- That each worker ends up near its share of a whole crowd. The proofs are about one cut at a time.
+- The wording of each `Problem`.
 
-The tests also compare cells, owners, neighbors and migrations with a slow model that tries every position.
+The tests also compare cells, owners, neighbors and migrations with a slow model that tries every position, and use coordinates, weights and capacities as large as an Int. test/importer.sh releases and runs a program that imports the package.
