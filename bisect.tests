@@ -54,6 +54,15 @@ test "a box may have fewer positions than workers" {
   expect layout.cells().count(cell => not cell.is_empty()) == 2
 }
 
+test "a position that can't be shared goes to the worker with more capacity" {
+  expect divide(rectangle(0, 0, 1, 1), [], [1, 1000]).owner([0, 0]) == 1
+  expect divide(rectangle(0, 0, 1, 1), [], [1000, 1]).owner([0, 0]) == 0
+  expect divide(rectangle(0, 0, 1, 1), [], [1, 1]).owner([0, 0]) == 0
+
+  // Here the first cut leaves one position for the two small workers.
+  expect divide(rectangle(0, 0, 100, 1), [], [1, 9, 1000, 1000]).owner([0, 0]) == 1
+}
+
 test "coordinates, weights and capacities may be as large as an Int" {
   (least, most) = (Int.min_value(), Int.max_value())
   points = [point(least, least, most / 2), point(most - 1, most - 1, most / 2 + 1)]
