@@ -17,6 +17,7 @@ pub fn best_position<n>(points: [Point<n>], axis: Size, shares: Shares, preferre
   proved require weights.are_in_range(points)
   claim is_best(points, axis, result, shares.below, shares.above)
   claim is_nearest(points, axis, result, shares.below, shares.above, preferred)
+  claim is_on_the_way(points, axis, result, shares, preferred)
 
   total = weights.add_up(points)
   capacity = i128(shares.below) + shares.above
@@ -84,6 +85,7 @@ fn surplus(weight_below: Int, total: Int, shares: Shares) -> i128 {
 // that side empty only until a rebalance made the region larger.
 pub fn proportional_position<n>(region: Region<n>, axis: Size, shares: Shares) -> Int {
   require axis < n
+  claim divides_by_capacity(region, axis, result, shares)
 
   if shares.below == 0 { return Int.min_value() }
   if shares.above == 0 { return Int.max_value() }
@@ -144,6 +146,48 @@ pub spec fn is_nearest<n>(
       distance(position, preferred) <= distance(other, preferred)
     }
   }
+}
+
+// Of the positions that balance the weight as well and leave room, the cut is the nearest to
+// dividing the region's side by capacity. It leaves room itself, if any of them does.
+pub spec fn shares_space<n>(
+  points: [Point<n>],
+  region: Region<n>,
+  cut: Cut<n>,
+  below: Int,
+  above: Int,
+) -> Bool {
+  below == 0 or above == 0 or every other: Int {
+    if leaves_room(region, cut.axis, other)
+        and imbalance(points, cut.axis, other, below, above)
+          <= imbalance(points, cut.axis, cut.position, below, above) {
+      leaves_room(region, cut.axis, cut.position)
+        and disproportion(region, cut.axis, cut.position, below, above)
+          <= disproportion(region, cut.axis, other, below, above)
+    }
+  }
+}
+
+// A cut here is in the region, and gives each side some of it if there's enough to go around.
+spec fn leaves_room<n>(region: Region<n>, axis: Int, position: Int) -> Bool {
+  require 0 <= axis < n
+
+  (low, high) = (region.low[axis], region.high[axis])
+  if high - low >= 2 { low < position < high } else { low <= position <= high }
+}
+
+// How far the length below a position is from its share, times the capacity of both sides.
+spec fn disproportion<n>(
+  region: Region<n>,
+  axis: Int,
+  position: Int,
+  below: Int,
+  above: Int,
+) -> Int {
+  require 0 <= axis < n
+
+  (low, high) = (region.low[axis], region.high[axis])
+  distance((position - low) * (below + above), (high - low) * below)
 }
 
 // Each side has at most 100 + tolerance percent of its share.

@@ -31,6 +31,7 @@ pub fn build<n>(
   cut = Cut<n> { axis, position: balance.best_position(points, axis, shares, preferred) }
   proof balance.far_cut_is_exact(points, Cut<n> { axis, position: preferred }, shares, 0)
   prove if shares.below == 0 or shares.above == 0 { cut.position == preferred }
+  proof balance.best_shares_space(points, region, cut, shares, preferred)
 
   (below, above) = space.split(region, cut)
   count = partition(edit points, cut)
@@ -234,7 +235,7 @@ pub spec fn falls_to<n>(cuts: [Cut<n>], at: [Int; n]) -> Int {
 }
 
 // Every cut crosses the longest side of its region, at the best position for that region's points
-// and workers.
+// and workers. Where the weight leaves a choice, the space is shared by capacity.
 pub spec fn are_fresh<n>(
   cuts: [Cut<n>],
   region: Region<n>,
@@ -249,6 +250,7 @@ pub spec fn are_fresh<n>(
   (below, above) = space.split(region, cut)
   space.is_longest(region, cut.axis)
     and balance.is_best(points, cut.axis, cut.position, lower.sum(), upper.sum())
+    and balance.shares_space(points, region, cut, lower.sum(), upper.sum())
     and are_fresh(cuts[..root], below, points_below(points, cut), lower)
     and are_fresh(cuts[root + 1..], above, points_above(points, cut), upper)
 }

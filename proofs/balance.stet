@@ -39,3 +39,52 @@ proof fn imbalance_grows<n>(points: [Point<n>], axis: Int, pivot: Int, other: In
   claim if other <= pivot { weight == before or weight * capacity < before * capacity }
   claim if other > pivot { weight == through or weight * capacity > through * capacity }
 }
+
+// The position lies between the preferred one and any other that balances as well.
+pub spec fn is_on_the_way<n>(
+  points: [Point<n>],
+  axis: Int,
+  position: Int,
+  shares: Shares,
+  preferred: Int,
+) -> Bool {
+  require 0 <= axis < n
+
+  every other: Int {
+    if imbalance(points, axis, other, shares.below, shares.above)
+        <= imbalance(points, axis, position, shares.below, shares.above) {
+      min(preferred, other) <= position <= max(preferred, other)
+    }
+  }
+}
+
+// If both sides have capacity, no position that leaves room divides the side more nearly by it.
+pub spec fn divides_by_capacity<n>(
+  region: Region<n>,
+  axis: Int,
+  position: Int,
+  shares: Shares,
+) -> Bool {
+  require 0 <= axis < n
+
+  shares.below == 0 or shares.above == 0 or every other: Int {
+    if leaves_room(region, axis, other) {
+      leaves_room(region, axis, position)
+        and disproportion(region, axis, position, shares.below, shares.above)
+          <= disproportion(region, axis, other, shares.below, shares.above)
+    }
+  }
+}
+
+// The space is shared less fairly with every step away from the preferred position.
+pub proof fn best_shares_space<n>(
+  points: [Point<n>],
+  region: Region<n>,
+  cut: Cut<n>,
+  shares: Shares,
+  preferred: Int,
+) {
+  require divides_by_capacity(region, cut.axis, preferred, shares)
+  require is_on_the_way(points, cut.axis, cut.position, shares, preferred)
+  claim shares_space(points, region, cut, shares.below, shares.above)
+}
