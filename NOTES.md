@@ -21,7 +21,7 @@ SPEC.md is silent on these, so each has a decision that the owner may want to ch
 ## Other rules
 - If several sides are longest, the first axis is cut.
 - With an odd number of workers, the extra one goes below the cut.
-- Of several best positions, a fresh cut takes the one nearest to dividing the side's length by capacity. That target leaves each side that has any capacity at least one position, if the length allows.
+- Of several best positions, a fresh cut takes the one nearest to dividing the side's length by capacity. That target leaves each side that has any capacity at least one position, if the length allows. A length of 1 goes to the side with more capacity, or below the cut if they're equal.
 - A point may weigh 0, and still has an owner and migrates.
 - A balanced cut stays even if another cut moves past it. The cells on its far side are then empty, until there's enough work to unbalance it.
 - If several points are outside the box, the first is reported.

@@ -79,7 +79,8 @@ fn surplus(weight_below: Int, total: Int, shares: Shares) -> i128 {
 }
 
 // Returns the position that divides a region's side in proportion to the shares. A side that has
-// any capacity gets some of it, if there's enough to go around.
+// any capacity gets some of it, if there's enough to go around. A length of 1 goes to the larger
+// share, or below if they're equal.
 //
 // If a side has no capacity, the cut goes beyond every box. On the region's edge it would leave
 // that side empty only until a rebalance made the region larger.
@@ -91,6 +92,10 @@ pub fn proportional_position<n>(region: Region<n>, axis: Size, shares: Shares) -
   if shares.above == 0 { return Int.max_value() }
   length = space.side(region, axis)
   if length <= 0 { return region.low[axis] }
+  if length == 1 {
+    return if shares.below >= shares.above { region.high[axis] } else { region.low[axis] }
+  }
+
   part = length.mul_div(shares.below, i128(shares.below) + shares.above, :half_even) else never
   Int(region.low[axis] + max(1, min(part, length - 1)))
 }

@@ -48,9 +48,13 @@ fn Task.is_unbalanced<n>(self, position: Int, tolerance: Int) -> Bool {
 fn Task.proportional<n>(self, low: Int, high: Int) -> Int {
   if @capacity_below == 0 or low == high { return low }
   if @capacity_above == 0 { return high }
+  if high - low == 1 {
+    return if @capacity_above > @capacity_below { low } else { high }
+  }
+
   part =
     (high - low).mul_div(@capacity_below, @capacity_below + @capacity_above, :half_even) else never
-  low + part.clamp(1, max(high - low - 1, 1))
+  low + part.clamp(1, high - low - 1)
 }
 
 fn fresh<n>(region: Region<n>, points: [Point<n>], capacities: [Capacity], first: Int) -> Tree {
