@@ -87,4 +87,4 @@ The caller's bugs: a negative weight, capacity or tolerance, and a worker that d
 - That each worker ends up near its share of a whole crowd. The proofs are about one cut at a time.
 - The wording of each `Problem`.
 
-The tests also compare cells, owners, neighbors and migrations with a slow model that tries every position, and use coordinates, weights and capacities as large as an Int. test/importer.sh releases and runs a program that imports the package.
+The tests also compare cells, owners, neighbors and migrations with a slow model that tries every position, and use coordinates, weights and capacities as large as an Int. test/importer.sh releases and runs two programs that import the package, one of which is the example above.

@@ -145,6 +145,19 @@ test "a side may be over its share by exactly the tolerance" {
   expect layout.rebalance(points, edit owners, tolerance).size == Int(tolerance == 4)
 }
 
+test "unless the caller says otherwise, the tolerance is 5 percent and a point weighs 1" {
+  excess = each(50, 51)
+  points = [
+    point(10, 0, 999),
+    Point { at: [20, 0] },
+    point(40, 0, excess),
+    point(90, 0, 1000 - excess),
+  ]
+  var layout = divide(field, [], [1, 1]), owners = layout.owners(points)
+  expect layout.rebalance(points, edit owners).size == Int(excess == 51)
+  expect points[1].weight == 1
+}
+
 test "the largest tolerance allows the largest excess" {
   half = Int.max_value() / 2
   points = [point(10, 0, half), point(20, 0, half)]

@@ -38,3 +38,10 @@ END
 
 stet release
 out/main
+
+# The README's example prints what the README says.
+block() { sed -n "/^\`\`\`$1\$/,/^\`\`\`\$/p" "$package/README.md" | sed '1d;$d'; }
+block stet > src/main.stet
+stet release
+out/main > printed.txt
+block text | diff - printed.txt
