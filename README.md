@@ -66,7 +66,7 @@ For one to four dimensions:
 - Every position in the box has one owner, and is in that worker's cell and no other. No cell has a position outside the box.
 - Every cell, even an empty one, has its corners in the box or on its edge, and `high` is never below `low`. The lengths, areas or volumes of all the cells add up to the box's.
 - Each fresh cut crosses the longest side of its region, and no position on that axis balances better. If several balance equally well, as they all do where there's no weight, it leaves both sides some room if it can, and comes as near as that allows to dividing the side by capacity.
-- Rebalancing leaves each balanced cut where it is, and puts every other at the nearest of the best positions on its axis.
+- Rebalancing leaves each balanced cut where it is, and puts every other at the nearest of the best positions on its axis. Rebalancing again with the same points and tolerance changes nothing.
 - After `rebalance` or `reassign`, `owners` is right for every point, and the migrations are exactly its changes, each once and in order.
 - A worker with a capacity of 0 has an empty cell, however the cuts move, so no call gives it a point.
 - Two workers are neighbors exactly when one step can lead from one's cell to the other's. Each is listed once, in order.
@@ -83,7 +83,6 @@ The caller's bugs: a negative weight, capacity or tolerance, and a worker that d
 
 ## What's only tested
 - Which of several longest sides `divide` picks, and which of two positions that share the weight and the space equally well.
-- That rebalancing again with the same points changes nothing.
 - That each worker ends up near its share of a whole crowd. The proofs are about one cut at a time.
 - The wording of each `Problem`.
 

@@ -189,6 +189,10 @@ pub fn Layout.rebalance<n>(
     tree.are_shifted(old @cuts, @cuts, points, @capacities, tolerance)
   }
 
+  // Cuts don't dither: once they've been rebalanced, the same points won't move them again.
+  claim if succeeds { tree.are_settled(@cuts, points, @capacities, tolerance) }
+  claim if tree.are_settled(old @cuts, points, @capacities, tolerance) { self == old self }
+
   claim if fails problem {
     if problem is :wrong_owner_count {
       owners.size != points.size
@@ -204,6 +208,7 @@ pub fn Layout.rebalance<n>(
   check_points(@box, points)
   var scratch = copy points
   tree.shift(edit @cuts, edit scratch, @capacities, tolerance)
+  proof tree.shifting_settles(old @cuts, @cuts, points, @capacities, tolerance)
   migrate(@cuts, points, edit owners)
 }
 

@@ -293,6 +293,16 @@ pub spec fn are_shifted<n>(
     )
 }
 
+// The rule for rebalancing leaves every cut where it is.
+pub spec fn are_settled<n>(
+  cuts: [Cut<n>],
+  points: [Point<n>],
+  capacities: [Capacity],
+  tolerance: Int,
+) -> Bool {
+  are_shifted(cuts, cuts, points, capacities, tolerance)
+}
+
 // A balanced cut has stayed, and any other has gone to the nearest of the best positions on its
 // axis.
 spec fn is_shifted<n>(

@@ -48,6 +48,24 @@ proof fn halves_add_up<n>(
   if sides > 0 { halves_add_up(whole, below, above, axis, sides - 1) }
 }
 
+pub proof fn shifting_settles<n>(
+  before: [Cut<n>],
+  after: [Cut<n>],
+  points: [Point<n>],
+  capacities: [Capacity],
+  tolerance: Int,
+) {
+  require are_shifted(before, after, points, capacities, tolerance)
+  claim are_settled(after, points, capacities, tolerance)
+  claim if are_settled(before, points, capacities, tolerance) { after == before }
+
+  if before.size == 0 { return }
+  root = before.size / 2
+  (below, above) = (points_below(points, after[root]), points_above(points, after[root]))
+  shifting_settles(before[..root], after[..root], below, capacities[..=root], tolerance)
+  shifting_settles(before[root + 1..], after[root + 1..], above, capacities[root + 1..], tolerance)
+}
+
 // The code reorders the points as it goes. The rest of these lemmas say that their order doesn't
 // matter.
 
