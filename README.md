@@ -83,7 +83,7 @@ The caller's bugs: a negative weight, capacity or tolerance, and a worker that d
 
 ## What's only tested
 - Which of several longest sides `divide` picks, and which of two positions that share the weight and the space equally well.
-- That each worker ends up near its share of a whole crowd. The proofs are about one cut at a time.
+- That each worker ends up near its share of a whole crowd, if no two points have the same coordinate on an axis. The proofs are about one cut at a time.
 - The wording of each `Problem`.
 
 The tests also compare cells, owners, neighbors and migrations with a slow model that tries every position, and use coordinates, weights and capacities as large as an Int. test/importer.sh releases and runs two programs that import the package, one of which is the example above.

@@ -35,13 +35,13 @@ test "the largest weights and capacities give the same cells as small ones" (
   expect large.cells() == small.cells()
 }
 
-// Whether every worker's load is within two points' weight of its share of the whole.
-fn is_fair(points: [Point<2>], owners: [Size], capacities: [Capacity], heaviest: Weight) -> Bool {
+// Whether every worker's load is within some slack of its share of the whole.
+fn is_fair(points: [Point<2>], owners: [Size], capacities: [Capacity], slack: Weight) -> Bool {
   var loads = capacities.map(_ => 0)
   for index, point in points { loads[owners[index]] += point.weight }
   (total, capacity) = (loads.sum(), capacities.sum())
   every worker, load in loads {
-    (load * capacity - total * capacities[worker]).abs() <= 2 * heaviest * capacity
+    (load * capacity - total * capacities[worker]).abs() <= slack * capacity
   }
 }
 
@@ -54,9 +54,38 @@ test "every worker gets its share of a crowd, before and after it moves" {
 
   capacities: List<Capacity> = List.filled_by(37, worker => 2 + worker % 3)
   var layout = bisect.divide(everywhere, points, capacities), owners = layout.owners(points)
-  expect is_fair(points, owners, capacities, 5)
+  expect is_fair(points, owners, capacities, 2 * 5)
 
   for edit point in points { point.at = [point.at[1] / 3, -point.at[0]] }
   _ = layout.rebalance(points, edit owners, tolerance: 0)
-  expect is_fair(points, owners, capacities, 5)
+  expect is_fair(points, owners, capacities, 2 * 5)
+}
+
+// If no two points are level on any axis, a best cut misses by at most half the heaviest point. A
+// worker bears no more than the misses of the cuts around it, whatever the capacities are.
+test "no worker is off its share by more than half a point for each cut around it" (seed: u64) {
+  var rng = random.new(seed)
+  var capacities: List<Capacity> =
+    List.filled_by(1 + rng.below(40), _ => rng.below(1 << rng.below(12)))
+  capacities[rng.below(capacities.size)] += 1
+  depth = u64(capacities.size - 1).bit_width()
+  heaviest = 1 + rng.below(20)
+  count = rng.below(1000)
+
+  var points = crowd(count, heaviest, edit rng)
+  var layout = bisect.divide(everywhere, points, capacities), owners = layout.owners(points)
+  expect is_fair(points, owners, capacities, (depth * heaviest).ceil_div(2))
+
+  points = crowd(count, heaviest, edit rng)
+  _ = layout.rebalance(points, edit owners, tolerance: 0)
+  expect is_fair(points, owners, capacities, (depth * heaviest).ceil_div(2))
+}
+
+// The low digits of each coordinate are the point's index, so no two points are level.
+fn crowd(count: Size, heaviest: Weight, edit rng: random.Rng) -> List<Point<2>> {
+  List.filled_by(count, index => {
+    spread = 1 << rng.below(40)
+    at = [rng.below(spread) * count + index, rng.below(spread) * count + index]
+    Point { at, weight: 1 + rng.below(heaviest) }
+  })
 }
