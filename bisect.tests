@@ -195,3 +195,36 @@ test "a refused call changes nothing" {
   ) fails :too_much_weight
   expect owners == [1, 1] and layout.cells() == cells
 }
+
+// These are the examples in NOTES.md's open questions. They'll change if the answers do.
+
+fn loads(layout: Layout<2>, points: [Point<2>]) -> List<Int> {
+  var totals = layout.capacities.map(_ => 0)
+  for index, owner in layout.owners(points) { totals[owner] += points[index].weight }
+  totals
+}
+
+test "the best balance can leave a small worker further over its share" {
+  points = [point(5, 0, 4), point(20, 0, 11), point(90, 0, 85)]
+  var layout = divide(field, [], [1, 9]), owners = layout.owners(points)
+  expect loads(layout, points) == [4, 96]
+  _ = layout.rebalance(points, edit owners)
+  expect loads(layout, points) == [15, 85]
+}
+
+test "a cut along a row of points gives the whole row to one side" {
+  road = List.filled_by(1000, x => point(x, 500))
+  layout = divide(rectangle(0, 0, 1000, 1000), road, [1; 64])
+  expect loads(layout, road).filter(load => load > 0) == [125; 8]
+}
+
+test "a small worker can stay idle while the large one is within the tolerance" {
+  points = List.filled_by(50, x => point(x, 0))
+  var layout = divide(field, [], [20, 1]), owners = layout.owners(points)
+  _ = layout.rebalance(points, edit owners)
+  expect loads(layout, points) == [50, 0]
+}
+
+test "a cell can be empty though the box has a position for each worker" {
+  expect divide(rectangle(0, 0, 3, 3), [], [1; 9]).cells().count(cell => cell.is_empty()) == 1
+}
