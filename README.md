@@ -36,7 +36,7 @@ point 2 goes from worker 1 to 0
 
 `stet run demo/main.stet` draws the cells as two flocks cross a field.
 
-Releasing your program takes a few seconds longer the first time, while Stet proves that the package can't panic in your number of dimensions.
+Releasing your program takes a few seconds longer the first time, while Stet proves that the package can't panic in your number of dimensions. Unless your program says `must not panic`, its report still counts three places where the package "can panic". Those are the same in any number of dimensions, so they're proved here and not again in your release.
 
 ## Calls
 The `2` is the number of dimensions, and can be any number from 1 up. Workers and points are known by their positions in your lists.
@@ -52,20 +52,20 @@ The `2` is the number of dimensions, and can be any number from 1 up. Workers an
 
 A layout doesn't keep your points, so they can come and go. Keep `owners` in step with them, and give a new point `layout.owner(at)`.
 
-A call fails with a `Problem` if the box is empty, a point is outside it, no worker has any capacity, the weights or the capacities add up to more than an Int holds, or there isn't one owner for each point. A negative weight, capacity or tolerance, or asking about a worker that doesn't exist, is the caller's bug, and panics.
+A call fails with a `Problem` if the box is empty, a point is outside it, no worker has any capacity, the weights or the capacities add up to more than an Int holds, or there isn't one owner for each point. `owners` alone ignores the weights. A negative weight, capacity or tolerance, or asking about a worker that doesn't exist, is the caller's bug, and panics.
 
 ## How it cuts
-- **A fresh cut** crosses the longest side of its region, with the first half of the region's workers below it and the rest above. It goes where the weight on each side is nearest to that side's share by capacity. Points with the same coordinate on that axis stay together, so a heavy point or a row of points can leave even the best cut uneven.
+- **A fresh cut** crosses the longest side of its region, with the first half of the region's workers below it and the rest above. It goes where the weight on each side is nearest to that side's share by capacity. Points with the same coordinate on that axis stay together, so a heavy point or a row of points can leave even the best cut uneven, and workers idle.
 - **A cut is unbalanced** if one side is over its share by more than `tolerance` percent. It then moves along its axis to the nearest best position. Each cut is judged within its own region, so the slack can add up: eight workers are three cuts deep, and at 5% one of them can be 16% over.
 - **Cuts keep their axes,** so cells can grow thin after a long drift. To start afresh, or to change the workers, call `divide` again, and then `reassign` on the new layout to get the migrations. To drain a worker, do that with its capacity at 0.
 
-Dividing and rebalancing take time in proportion to points × log(workers), and one temporary copy of the points. With a million points and 1,024 workers, each took about 0.1 s on one core (bench/main.stet).
+Dividing and rebalancing take time in proportion to (points + workers) × log(workers), and one temporary copy of the points. With a million points and 1,024 workers, each took about 0.1 s on one core (bench/main.stet).
 
 ## What's proved
 For one to four dimensions:
 - Every position in the box has one owner, and is in that worker's cell and no other. No cell has a position outside the box.
 - Every cell, even an empty one, has its corners in the box or on its edge, and `high` is never below `low`. The lengths, areas or volumes of all the cells add up to the box's.
-- Each fresh cut crosses the longest side of its region, and no position on that axis balances better. If several balance equally well, as they all do where there's no weight, it leaves both sides some room if it can, and comes as near as that allows to dividing the side by capacity.
+- Each fresh cut crosses the longest side of its region, and no position on that axis balances better. If several balance equally well, as they all do where there's no weight, and both sides have capacity, it leaves each some room if it can, and comes as near as that allows to dividing the side by capacity.
 - Rebalancing leaves each balanced cut where it is, and puts every other at the nearest of the best positions on its axis. Rebalancing again with the same points and tolerance changes nothing.
 - After `rebalance` or `reassign`, `owners` is right for every point, and the migrations are exactly its changes, each once and in order.
 - A worker with a capacity of 0 has an empty cell, however the cuts move, so no call gives it a point.
