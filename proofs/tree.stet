@@ -112,6 +112,8 @@ proof fn fresh_in_any_order<n>(
   cut = cuts[root]
   (below, above) = space.split(region, cut)
   weights_in_any_order(a, b, cut.axis)
+
+  // Each side gets the same points from both lists, so the induction applies to it.
   sides_in_any_order(a, b, cut)
   fresh_in_any_order(
     cuts[..root],
