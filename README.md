@@ -55,8 +55,9 @@ A layout doesn't keep your points, so they can come and go. Keep `owners` in ste
 A call fails with a `Problem` if the box is empty, a point is outside it, no worker has any capacity, the weights or the capacities add up to more than an Int holds, or there isn't one owner for each point. `owners` alone ignores the weights. A negative weight, capacity or tolerance, or asking about a worker that doesn't exist, is the caller's bug, and panics.
 
 ## How it cuts
-- **A fresh cut** crosses the longest side of its region, with the first half of the region's workers below it and the rest above. It goes where the weight on each side is nearest to that side's share by capacity. Points with the same coordinate on that axis stay together, so a heavy point or a row of points can leave even the best cut uneven, and workers idle.
-- **A cut is unbalanced** if one side is over its share by more than `tolerance` percent. It then moves along its axis to the nearest best position. Each cut is judged within its own region, so the slack can add up: eight workers are three cuts deep, and at 5% one of them can be 16% over.
+- **The best-balanced positions** on an axis are those where the busier side is least busy, and so finishes first. A side's busyness is its weight divided by its workers' total capacity, and it's compared exactly. Positions tie if their busier sides are equally busy, however they split the weight. A side with some capacity gets no weight if that's best. Each cut is judged alone, so nothing is promised about the best layout overall.
+- **A fresh cut** crosses the longest side of its region, with the first half of the region's workers below it and the rest above. It goes at a best-balanced position, and of several, the one nearest to dividing the side's length by capacity. Points with the same coordinate on that axis stay together, so a heavy point or a row of points can leave even the best cut uneven, and workers idle. A cell can be empty, even in a box with room for every worker.
+- **A cut is unbalanced** if one side is over its share by more than `tolerance` percent. Too little work doesn't count. An unbalanced cut moves along its axis to the nearest best position, or stays if it's already at one. Each cut is judged within its own region, so the slack can add up: eight workers are three cuts deep, and at 5% one of them can be 16% over.
 - **Cuts keep their axes,** so cells can grow thin after a long drift. To start afresh, or to change the workers, call `divide` again, and then `reassign` on the new layout to get the migrations. To drain a worker, do that with its capacity at 0.
 
 Dividing and rebalancing take time in proportion to (points + workers) × log(workers), and one temporary copy of the points. With a million points and 1,024 workers, each took about 0.1 s on one core (bench/main.stet).

@@ -10,8 +10,8 @@ pub type Percent = Int where it >= 0
 // The total capacity of the workers on each side of a cut.
 pub data Shares { below: Capacity, above: Capacity }
 
-// Returns the position on an axis that best matches the shares. If several do, it's the one nearest
-// to the preferred position.
+// Returns the position on an axis where the busier side has the least weight for its capacity. If
+// several tie, it's the one nearest to the preferred position.
 pub fn best_position<n>(points: [Point<n>], axis: Size, shares: Shares, preferred: Int) -> Int {
   require axis < n
   proved require weights.are_in_range(points)
@@ -28,18 +28,21 @@ pub fn best_position<n>(points: [Point<n>], axis: Size, shares: Shares, preferre
   fair_weight = Int(i128(total) * shares.below / capacity)
   pivot = weights.quantile(points, axis, min(fair_weight, total - 1))
   near = weights.surroundings(points, axis, pivot)
-  shortfall = -surplus(near.weight_before, total, shares)
-  excess = surplus(near.weight_through, total, shares)
-  first = if shortfall <= excess { near.gap_start } else { pivot + 1 }
-  last = if excess <= shortfall { near.gap_end } else { pivot }
+
+  // The side that gets the pivot is the busier one. Each busyness is times both capacities.
+  busyness_above = i128(total - near.weight_before) * shares.below
+  busyness_below = i128(near.weight_through) * shares.above
+  first = if busyness_above <= busyness_below { near.gap_start } else { pivot + 1 }
+  last = if busyness_below <= busyness_above { near.gap_end } else { pivot }
 
   // The best positions are exactly those from first to last.
+  spec least = min(busyness_above, busyness_below)
   proof pivot_straddles_share(near.weight_before, near.weight_through, total, shares, fair_weight)
   prove every other: Int {
-    miss = imbalance(points, axis, other, shares.below, shares.above)
-    miss >= min(shortfall, excess) and (miss == min(shortfall, excess)) == (first <= other <= last)
+    peak = peak_busyness(points, axis, other, shares.below, shares.above)
+    peak >= least and (peak == least) == (first <= other <= last)
   } by {
-    imbalance_grows(points, axis, pivot, other, shares)
+    busyness_grows(points, axis, pivot, other, shares)
   }
 
   preferred.clamp(first, last)
@@ -103,8 +106,9 @@ pub fn proportional_position<n>(region: Region<n>, axis: Size, shares: Shares) -
 // The claims above are written in terms of these definitions. In each, below and above are the
 // capacities on the two sides of the cut.
 
-// How far the weight below a position is from its share, times the capacity of both sides.
-pub spec fn imbalance<n>(
+// The busier side's weight divided by its capacity, times both capacities. If just one side has no
+// capacity, this is 0 where that side has no weight, and more anywhere else.
+pub spec fn peak_busyness<n>(
   points: [Point<n>],
   axis: Int,
   position: Int,
@@ -113,13 +117,11 @@ pub spec fn imbalance<n>(
 ) -> Int {
   require 0 <= axis < n
 
-  distance(
-    weights.weight_below(points, axis, position) * (below + above),
-    weights.total_weight(points) * below,
-  )
+  weight = weights.weight_below(points, axis, position)
+  max(weight * above, (weights.total_weight(points) - weight) * below)
 }
 
-// No position on the cut's axis balances better.
+// No position on the cut's axis leaves the busier side less busy.
 pub spec fn is_best<n>(
   points: [Point<n>],
   axis: Int,
@@ -130,7 +132,8 @@ pub spec fn is_best<n>(
   require 0 <= axis < n
 
   every other: Int {
-    imbalance(points, axis, position, below, above) <= imbalance(points, axis, other, below, above)
+    peak_busyness(points, axis, position, below, above)
+      <= peak_busyness(points, axis, other, below, above)
   }
 }
 
@@ -146,8 +149,8 @@ pub spec fn is_nearest<n>(
   require 0 <= axis < n
 
   every other: Int {
-    if imbalance(points, axis, other, below, above)
-        <= imbalance(points, axis, position, below, above) {
+    if peak_busyness(points, axis, other, below, above)
+        <= peak_busyness(points, axis, position, below, above) {
       distance(position, preferred) <= distance(other, preferred)
     }
   }
@@ -164,8 +167,8 @@ pub spec fn shares_space<n>(
 ) -> Bool {
   below == 0 or above == 0 or every other: Int {
     if leaves_room(region, cut.axis, other)
-        and imbalance(points, cut.axis, other, below, above)
-          <= imbalance(points, cut.axis, cut.position, below, above) {
+        and peak_busyness(points, cut.axis, other, below, above)
+          <= peak_busyness(points, cut.axis, cut.position, below, above) {
       leaves_room(region, cut.axis, cut.position)
         and disproportion(region, cut.axis, cut.position, below, above)
           <= disproportion(region, cut.axis, other, below, above)

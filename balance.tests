@@ -38,7 +38,7 @@ test "it agrees with trying every position" (
   total = points.sum(point => point.weight)
   ranked = List.filled_by(11, i => i - 1).sorted_by(position => {
     weight = points.sum(point => if point.at[0] < position { point.weight } else { 0 })
-    ((weight * (below + above) - total * below).abs(), (position - preferred).abs())
+    (max(weight * above, (total - weight) * below), (position - preferred).abs())
   })
 
   expect best_position(points, 0, Shares { below, above }, preferred) == ranked[0]

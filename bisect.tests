@@ -196,20 +196,77 @@ test "a refused call changes nothing" {
   expect owners == [1, 1] and layout.cells() == cells
 }
 
-// These are the examples in NOTES.md's open questions. They'll change if the answers do.
+// The best cut is the one whose busier side is least busy.
+
+const three_points = [point(5, 0, 4), point(20, 0, 11), point(90, 0, 85)]
+
+fn cut_of(layout: Layout<2>) -> Int { layout.cell(0).high[0] }
+
+test "an unbalanced cut stays if it's already at a best position" {
+  var layout = divide(field, [], [1, 9]), owners = layout.owners(three_points)
+  expect cut_of(layout) == 10 and owners == [0, 1, 1]
+  expect layout.rebalance(three_points, edit owners) == []
+  expect cut_of(layout) == 10 and loads(layout, three_points) == [4, 96]
+}
+
+test "a fresh cut doesn't overload a small worker below it" {
+  layout = divide(field, three_points, [1, 9])
+  expect cut_of(layout) == 10 and layout.owners(three_points) == [0, 1, 1]
+}
+
+test "a fresh cut doesn't overload a small worker above it" {
+  points = [point(10, 0, 85), point(80, 0, 11), point(95, 0, 4)]
+  layout = divide(field, points, [9, 1])
+  expect cut_of(layout) == 90 and layout.owners(points) == [0, 0, 1]
+}
+
+test "a rebalance relieves a small worker that's overloaded" {
+  var layout = divide(field, [point(49, 0, 1), point(50, 0, 9)], [1, 9])
+  var owners = layout.owners(three_points)
+  expect cut_of(layout) == 50 and owners == [0, 0, 1]
+  expect layout.rebalance(three_points, edit owners) == [Migration { point: 1, from: 0, to: 1 }]
+  expect cut_of(layout) == 20
+  expect layout.rebalance(three_points, edit owners) == []
+  expect cut_of(layout) == 20 and owners == [0, 1, 1]
+}
+
+test "a worker with some capacity gets no weight, if that's best" {
+  points = [point(5, 0, 15), point(90, 0, 85)]
+  layout = divide(field, points, [1, 9])
+  expect cut_of(layout) == 5 and layout.owners(points) == [1, 1]
+}
+
+test "positions tie if their busier sides are equally busy, however they split the weight" {
+  (middle, owner) = each((40, 1), (30, 0))
+  points = [point(10, 0, 1), point(middle, 0, 2), point(90, 0, 4)]
+  layout = divide(field, points, [1, 2])
+  expect cut_of(layout) == 33 and layout.owners(points) == [0, owner, 1]
+}
+
+test "a moving cut stops at the nearer of two splits that tie" {
+  (start, stop) = each((5, 11), (95, 90))
+  points = [point(10, 0, 1), point(40, 0, 2), point(90, 0, 4)]
+  var layout = divide(field, [point(start - 1, 0, 1), point(start, 0, 2)], [1, 2])
+  var owners = layout.owners(points)
+  expect cut_of(layout) == start
+  _ = layout.rebalance(points, edit owners)
+  expect cut_of(layout) == stop
+}
+
+test "one unit of weight breaks a tie between huge loads" {
+  (extra, cut, owner) = each((0, 33, 1), (1, 41, 0))
+  scale = 1_000_000_000_000_000_000
+  points = [point(10, 0, scale), point(40, 0, 2 * scale), point(90, 0, 4 * scale + extra)]
+  layout = divide(field, points, [scale, 2 * scale])
+  expect cut_of(layout) == cut and layout.owners(points) == [0, owner, 1]
+}
+
+// The rules allow uneven work in these cases.
 
 fn loads(layout: Layout<2>, points: [Point<2>]) -> List<Int> {
   var totals = layout.capacities.map(_ => 0)
   for index, owner in layout.owners(points) { totals[owner] += points[index].weight }
   totals
-}
-
-test "the best balance can leave a small worker further over its share" {
-  points = [point(5, 0, 4), point(20, 0, 11), point(90, 0, 85)]
-  var layout = divide(field, [], [1, 9]), owners = layout.owners(points)
-  expect loads(layout, points) == [4, 96]
-  _ = layout.rebalance(points, edit owners)
-  expect loads(layout, points) == [15, 85]
 }
 
 test "a cut along a row of points gives the whole row to one side" {

@@ -14,7 +14,7 @@ pub proof fn far_cut_is_exact<n>(
   spec is_far = (shares.below == 0 and cut.position == weights.min_int)
     or (shares.above == 0 and cut.position == weights.max_int)
   claim if is_far {
-    imbalance(points, cut.axis, cut.position, shares.below, shares.above) == 0
+    peak_busyness(points, cut.axis, cut.position, shares.below, shares.above) == 0
       and is_within(points, cut, shares.below, shares.above, tolerance)
   }
 }
@@ -29,7 +29,7 @@ proof fn pivot_straddles_share(before: Int, through: Int, total: Int, shares: Sh
 }
 
 // Away from the pivot, any weight that a cut passes makes it worse.
-proof fn imbalance_grows<n>(points: [Point<n>], axis: Int, pivot: Int, other: Int, shares: Shares) {
+proof fn busyness_grows<n>(points: [Point<n>], axis: Int, pivot: Int, other: Int, shares: Shares) {
   require 0 <= axis < n, shares.below + shares.above > 0
 
   spec capacity = shares.below + shares.above
@@ -51,8 +51,8 @@ pub spec fn is_on_the_way<n>(
   require 0 <= axis < n
 
   every other: Int {
-    if imbalance(points, axis, other, shares.below, shares.above)
-        <= imbalance(points, axis, position, shares.below, shares.above) {
+    if peak_busyness(points, axis, other, shares.below, shares.above)
+        <= peak_busyness(points, axis, position, shares.below, shares.above) {
       min(preferred, other) <= position <= max(preferred, other)
     }
   }

@@ -35,14 +35,17 @@ test "the largest weights and capacities give the same cells as small ones" (
   expect large.cells() == small.cells()
 }
 
-// Whether every worker's load is within some slack of its share of the whole.
-fn is_fair(points: [Point<2>], owners: [Size], capacities: [Capacity], slack: Weight) -> Bool {
+// How far each worker's load is over its share of the whole, times the capacity of them all.
+fn surpluses(points: [Point<2>], owners: [Size], capacities: [Capacity]) -> List<Int> {
   var loads = capacities.map(_ => 0)
   for index, point in points { loads[owners[index]] += point.weight }
   (total, capacity) = (loads.sum(), capacities.sum())
-  every worker, load in loads {
-    (load * capacity - total * capacities[worker]).abs() <= slack * capacity
-  }
+  List.filled_by(loads.size, worker => loads[worker] * capacity - total * capacities[worker])
+}
+
+// Whether every worker's load is within some slack of its share of the whole.
+fn is_fair(points: [Point<2>], owners: [Size], capacities: [Capacity], slack: Weight) -> Bool {
+  surpluses(points, owners, capacities).all(surplus => surplus.abs() <= slack * capacities.sum())
 }
 
 test "every worker gets its share of a crowd, before and after it moves" {
@@ -61,24 +64,46 @@ test "every worker gets its share of a crowd, before and after it moves" {
   expect is_fair(points, owners, capacities, 2 * 5)
 }
 
-// If no two points are level on any axis, a best cut misses by at most half the heaviest point. A
-// worker bears no more than the misses of the cuts around it, whatever the capacities are.
-test "no worker is off its share by more than half a point for each cut around it" (seed: u64) {
+// If no two points are level on any axis, a best cut misses by a part of the heaviest point. A side
+// is over by at most its own part of the region's capacity, and under by at most the other side's
+// part, so by half a point if they're equal. Its workers bear that miss by their capacities.
+fn expect_near_shares(
+  points: [Point<2>],
+  owners: [Size],
+  capacities: [Capacity],
+  heaviest: Weight,
+) {
+  for worker, surplus in surpluses(points, owners, capacities) {
+    scale = heaviest * capacities[worker] * capacities.sum()
+    var first = 0, end = capacities.size, most_over = 0, most_under = 0
+    while end - first > 1 and capacities[worker] > 0 {
+      both = capacities[first..end].sum()
+      middle = (first + end).ceil_div(2)
+      if worker < middle { end = middle } else { first = middle }
+      own = capacities[first..end].sum()
+      most_over += scale.ceil_div(both)
+      most_under += (scale * (both - own)).ceil_div(both * own)
+    }
+
+    expect -most_under <= surplus <= most_over
+  }
+}
+
+test "no worker is off its share by more than its part of a point for each cut" (seed: u64) {
   var rng = random.new(seed)
   var capacities: List<Capacity> =
     List.filled_by(1 + rng.below(40), _ => rng.below(1 << rng.below(12)))
   capacities[rng.below(capacities.size)] += 1
-  depth = u64(capacities.size - 1).bit_width()
   heaviest = 1 + rng.below(20)
   count = rng.below(1000)
 
   var points = crowd(count, heaviest, edit rng)
   var layout = bisect.divide(everywhere, points, capacities), owners = layout.owners(points)
-  expect is_fair(points, owners, capacities, (depth * heaviest).ceil_div(2))
+  expect_near_shares(points, owners, capacities, heaviest)
 
   points = crowd(count, heaviest, edit rng)
   _ = layout.rebalance(points, edit owners, tolerance: 0)
-  expect is_fair(points, owners, capacities, (depth * heaviest).ceil_div(2))
+  expect_near_shares(points, owners, capacities, heaviest)
 }
 
 // The low digits of each coordinate are the point's index, so no two points are level.

@@ -29,12 +29,22 @@ fn Task.above<n>(self, position: Int) -> List<Point<n>> {
 
 fn weight_of<n>(points: [Point<n>]) -> Int { points.sum(point => point.weight) }
 
+// A side's weight divided by its capacity. With no capacity, any weight takes forever.
+fn Task.busyness<n>(self, side: [Point<n>], capacity: Int) -> Int {
+  if weight_of(side) == 0 { return 0 }
+  if capacity == 0 { return Int.max_value() }
+
+  // Either side's capacity divides this, so nothing is rounded.
+  scale = max(@capacity_below, 1) * max(@capacity_above, 1)
+  weight_of(side) * scale / capacity
+}
+
 fn Task.best<n>(self, low: Int, high: Int, preferred: Int) -> Int {
-  capacity = @capacity_below + @capacity_above
   positions = List.filled_by(high - low + 1, step => low + step)
   positions.sorted_by(position => {
-    miss = weight_of(@below(position)) * capacity - weight_of(@points) * @capacity_below
-    (miss.abs(), (position - preferred).abs())
+    below = @busyness(@below(position), @capacity_below)
+    above = @busyness(@above(position), @capacity_above)
+    (max(below, above), (position - preferred).abs())
   })[0]
 }
 
