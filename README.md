@@ -66,8 +66,9 @@ Dividing and rebalancing take time in proportion to (points + workers) × log(wo
 For one to four dimensions:
 - Every position in the box has one owner, and is in that worker's cell and no other. No cell has a position outside the box.
 - Every cell, even an empty one, has its corners in the box or on its edge, and `high` is never below `low`. The lengths, areas or volumes of all the cells add up to the box's.
-- Each fresh cut crosses the longest side of its region, and no position on that axis balances better. If several balance equally well, as they all do where there's no weight, and both sides have capacity, it leaves each some room if it can, and comes as near as that allows to dividing the side by capacity.
-- Rebalancing leaves each balanced cut where it is, and puts every other at the nearest of the best positions on its axis. Rebalancing again with the same points and tolerance changes nothing.
+- Each fresh cut crosses the longest side of its region, and no position on that axis leaves its busier side less busy. If several tie, as they all do where there's no weight, and both sides have capacity, it leaves each some room if it can, and comes as near as that allows to dividing the side by capacity.
+- Rebalancing leaves each balanced cut where it is, and puts every other at the nearest of the best positions on its axis. A cut moves only if that makes its busier side less busy than leaving it would, with the points that it has once the cuts around it have moved. Rebalancing again with the same points and tolerance changes nothing.
+- If any position on a cut's axis has both sides within some tolerance, so does every best position.
 - After `rebalance` or `reassign`, `owners` is right for every point, and the migrations are exactly its changes, each once and in order.
 - A worker with a capacity of 0 has an empty cell, however the cuts move, so no call gives it a point.
 - Two workers are neighbors exactly when one step can lead from one's cell to the other's. Each is listed once, in order.

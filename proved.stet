@@ -1,6 +1,9 @@
 // A generic function is proved for the sizes that the package calls it with. These calls have
 // everything proved in one to four dimensions.
+import ./balance { Shares }
 import ./bisect { Capacity, Layout, Percent, Point, Region, Worker }
+import ./space { Cut }
+import ./tree
 
 pub fn use_1d(box: Region<1>, points: [Point<1>], capacities: [Capacity]) {
   use_everything(box, points, capacities)
@@ -27,6 +30,12 @@ pub fn use_everything<n>(box: Region<n>, points: [Point<n>], capacities: [Capaci
   _ = layout.rebalance(points, edit owners)
   _ = layout.reassign(points, edit owners)
   _ = rebalancing_again_changes_nothing(edit layout, points, edit owners, 5)
+
+  // Any arguments will do, since a lemma is proved for all of them.
+  spec cut = Cut<n> { axis: 0, position: 0 }
+  spec shares = Shares { below: 1, above: 1 }
+  proof moving_a_cut_helps(cut, cut, points, shares, 5)  // This is here to be proved for each n.
+  proof best_cut_is_least_over(cut, cut, points, shares, 5)  // So is this.
 }
 
 // If a rebalance succeeds, so does a second with the same points and tolerance, and it moves no
@@ -46,4 +55,38 @@ pub fn rebalancing_again_changes_nothing<n>(
   // The owners were already right, so a migration would lead from a worker to itself.
   prove if migrations.size > 0 { migrations[0].from == migrations[0].to }
   migrations.is_empty() and layout.cells() == cells
+}
+
+// A cut that follows the rule for rebalancing only moves if that makes its busier side less busy.
+pub proof fn moving_a_cut_helps<n>(
+  before: Cut<n>,
+  after: Cut<n>,
+  points: [Point<n>],
+  shares: Shares,
+  tolerance: Percent,
+) {
+  claim if tree.is_shifted(before, after, points, shares.below, shares.above, tolerance) {
+    after == before
+      or balance.peak_busyness(points, after.axis, after.position, shares.below, shares.above)
+        < balance.peak_busyness(points, before.axis, before.position, shares.below, shares.above)
+  }
+}
+
+// A best cut overloads no side needlessly: it's within every tolerance that any cut on its axis is.
+// The tolerance isn't defined by busyness, so this would catch a mistake in that.
+pub proof fn best_cut_is_least_over<n>(
+  best: Cut<n>,
+  other: Cut<n>,
+  points: [Point<n>],
+  shares: Shares,
+  tolerance: Percent,
+) {
+  require other.axis == best.axis
+  claim if balance.is_best(points, best.axis, best.position, shares.below, shares.above)
+      and balance.is_within(points, other, shares.below, shares.above, tolerance) {
+    balance.is_within(points, best, shares.below, shares.above, tolerance)
+  }
+
+  balance.tolerance_limits_busyness(points, best, shares, tolerance)
+  balance.tolerance_limits_busyness(points, other, shares, tolerance)
 }

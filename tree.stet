@@ -305,7 +305,7 @@ pub spec fn are_settled<n>(
 
 // A balanced cut has stayed, and any other has gone to the nearest of the best positions on its
 // axis.
-spec fn is_shifted<n>(
+pub spec fn is_shifted<n>(
   before: Cut<n>,
   after: Cut<n>,
   points: [Point<n>],

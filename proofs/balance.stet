@@ -40,6 +40,31 @@ proof fn busyness_grows<n>(points: [Point<n>], axis: Int, pivot: Int, other: Int
   claim if other > pivot { weight == through or weight * capacity > through * capacity }
 }
 
+// A tolerance is a limit on the busier side, which is the same wherever the cut is.
+pub proof fn tolerance_limits_busyness<n>(
+  points: [Point<n>],
+  cut: Cut<n>,
+  shares: Shares,
+  tolerance: Percent,
+) {
+  spec total = weights.total_weight(points)
+  spec peak = peak_busyness(points, cut.axis, cut.position, shares.below, shares.above)
+  claim is_within(points, cut, shares.below, shares.above, tolerance)
+    == (100 * peak * (shares.below + shares.above)
+      <= (100 + tolerance) * total * shares.below * shares.above)
+
+  weight = weights.weight_below(points, cut.axis, cut.position)
+  limit_scales(weight, total, shares.below, shares.above, tolerance)
+  limit_scales(total - weight, total, shares.above, shares.below, tolerance)
+}
+
+// A side's limit can be multiplied by the other side's capacity. If that's 0, no weight is over it.
+proof fn limit_scales(weight: Int, total: Int, own: Int, other: Int, tolerance: Int) {
+  require 0 <= weight <= total, own >= 0, other >= 0, tolerance >= 0
+  claim (100 * weight * (own + other) <= (100 + tolerance) * total * own)
+    == (100 * (weight * other) * (own + other) <= (100 + tolerance) * total * own * other)
+}
+
 // The position lies between the preferred one and any other that balances as well.
 pub spec fn is_on_the_way<n>(
   points: [Point<n>],
