@@ -37,12 +37,9 @@ pub fn best_position<n>(points: [Point<n>], axis: Size, shares: Shares, preferre
 
   // The best positions are exactly those from first to last.
   spec least = min(busyness_above, busyness_below)
-  proof pivot_straddles_share(near.weight_before, near.weight_through, total, shares, fair_weight)
   prove every other: Int {
     peak = peak_busyness(points, axis, other, shares.below, shares.above)
     peak >= least and (peak == least) == (first <= other <= last)
-  } by {
-    busyness_grows(points, axis, pivot, other, shares)
   }
 
   preferred.clamp(first, last)

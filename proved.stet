@@ -87,6 +87,7 @@ pub proof fn best_cut_is_least_over<n>(
     balance.is_within(points, best, shares.below, shares.above, tolerance)
   }
 
-  balance.tolerance_limits_busyness(points, best, shares, tolerance)
+  // The other cut is under the limit that the tolerance sets, and the best is no busier.
   balance.tolerance_limits_busyness(points, other, shares, tolerance)
+  balance.tolerance_limits_busyness(points, best, shares, tolerance)
 }
