@@ -12,6 +12,10 @@ None.
 6. Two workers are neighbors exactly when their cells touch. Each is listed once, in order of worker.
 7. Valid input is always accepted, and never panics or hangs. A call that's refused changes nothing, and names a problem that its input really has.
 8. A worker with a capacity of 0 has an empty cell, however the cuts move, so it gets no weight and no points.
+9. When the workers change, no position passes between two that both stay active, unless the rebalance at the end moves an unbalanced cut. With unchanged capacities, every position gets the owner that a rebalance would give it.
+10. No active worker is more than log2(k) cuts deep, rounded up, where k is the length of the longest list of capacities that the layout has had.
+
+These hold after any series of changes to the workers, and rules 4 and 5 cover a change as they do a rebalance. A worker is active if it's listed with a capacity above 0.
 
 ## Other rules
 - A box's high edges are outside it, as a cell's are, and a point on one is refused.
@@ -22,10 +26,15 @@ None.
 - A cut is unbalanced when one side is over its share of the region's weight by more than the tolerance, which applies to each cut. Too little work doesn't count, so a small worker can stay idle.
 - A cell may be empty, even in a box with room for every worker.
 - If several sides are longest, the first axis is cut.
-- With an odd number of workers, the extra one goes below the cut.
+- When an odd number of workers are divided, the extra one goes below the cut.
 - Of several best positions, a fresh cut takes the one nearest to dividing the side's length by capacity. That target leaves each side that has any capacity at least one position, if the length allows. A length of 1 goes to the side with more capacity, or below the cut if they're equal.
 - A point may weigh 0, and still has an owner and migrates.
 - A balanced cut stays even if another cut moves past it. The cells on its far side are then empty, until there's enough work to unbalance it.
 - If several points are outside the box, the first is reported.
 - An empty cell has no neighbors.
 - `owners` may name workers that the layout doesn't have, as it does after there come to be fewer. Their points migrate.
+- A change of workers has four steps, all with the new capacities. Joiners replace leavers, lowest numbers first. The other leavers go, with each cut that has no active worker on one side. The other joiners enter, lowest number first. Then the layout is rebalanced.
+- A joiner finds its host by taking, at each cut, the side with fewer active workers, or else the busier side, or else the side below. Earlier joiners count. The host's cell, even an empty one, gets a fresh cut with the host below it.
+- After a change, an inactive worker's empty cell has both corners at the box's low corner.
+- If a change has several problems, one with the capacities is reported first, and then the one that a rebalance would report.
+- A change takes a small multiple of a fresh division's time. Time and memory don't grow with the number of past changes.
