@@ -7,8 +7,8 @@ pub module
 must not panic
 
 import ./balance
-import ./space { Cut }
-import ./tree
+import ./space
+import ./tree { Fork }
 import ./weights { max_int }
 
 pub type Weight = space.Weight
@@ -54,11 +54,12 @@ Problem is Shown {
 pub type Layout<n> {
   pub readonly box: Region<n>,
   pub readonly capacities: List<Capacity>,
-  cuts: List<Cut<n>>,
-} where capacities.size == cuts.size + 1
+  forks: List<Fork<n>>,
+} where capacities.size == forks.size + 1
   claim every axis in 0..n { @box.low[axis] < @box.high[axis] }
   claim 0 < @capacities.sum() <= max_int
-  claim tree.shuts_out_idle(@cuts, @capacities)
+  claim tree.is_tree(@forks)
+  claim tree.shuts_out_idle(@forks, @capacities)
 
 // Divides the box among the workers, so that each one's weight follows its capacity.
 pub fn divide<n>(box: Region<n>, points: [Point<n>], capacities: [Capacity]) -> Layout<n>
@@ -79,13 +80,13 @@ pub fn divide<n>(box: Region<n>, points: [Point<n>], capacities: [Capacity]) -> 
   }
 
   claim if succeeds { result.box == box and result.capacities == capacities }
-  claim if succeeds { tree.are_fresh(result.cuts, box, points, capacities) }
+  claim if succeeds { tree.are_fresh(result.forks, box, points, capacities) }
 
   if box.is_empty() { fail :empty_box }
   check_capacities(capacities)
   check_points(box, points)
   var scratch = copy points
-  Layout { box, capacities, cuts: tree.build(box, edit scratch, capacities) }
+  Layout { box, capacities, forks: tree.build(box, edit scratch, capacities) }
 }
 
 // Returns a worker's cell, which may be empty.
@@ -100,9 +101,9 @@ pub fn Layout.cell<n>(self, worker: Worker) -> Region<n> {
 
   // Even an empty cell has its corners in the box, and no side of negative length.
   claim space.is_part_of(result, @box)
-  claim result == tree.parts(@cuts, @box)[worker]
+  claim result == tree.parts(@forks, @box)[worker]
 
-  tree.cell(@cuts, @box, worker)
+  tree.cell(@forks, @box, worker)
 }
 
 // Returns every worker's cell.
@@ -115,13 +116,13 @@ pub fn Layout.cells<n>(self) -> List<Region<n>> {
     every at: [Int; n] { cell.contains(at) == (@owner(at) == worker) }
   }
 
-  claim result == tree.parts(@cuts, @box)
+  claim result == tree.parts(@forks, @box)
 
   // Their areas or volumes add up to the box's, and the empty ones needn't be left out.
   claim every cell in result { space.is_part_of(cell, @box) }
   claim result.sum(cell => space.volume(cell, n)) == space.volume(@box, n)
 
-  proof tree.parts_add_up(@cuts, @box)
+  proof tree.parts_add_up(@forks, @box)
   List.filled_by(@capacities.size, worker => @cell(worker))
 }
 
@@ -140,7 +141,7 @@ pub fn Layout.neighbors<n>(self, worker: Worker, contact: Contact = :face) -> Li
   claim tree.is_rising(result)
 
   var found = List<Worker>()
-  tree.add_touching(@cuts, @box, 0, @cell(worker), contact, edit found)
+  tree.add_touching(@forks, @box, 0, @cell(worker), contact, edit found)
   found.filter(other => other != worker)
 }
 
@@ -153,8 +154,8 @@ pub fn Layout.owner<n>(self, at: [Int; n]) -> Worker? {
   // A worker with no capacity owns nothing, so no call gives it a point.
   claim if result is some(worker) { @capacities[worker] > 0 }
 
-  proof tree.falls_to_a_capacity(@cuts, @capacities, at)
-  if @box.contains(at) { tree.owner(@cuts, at) } else { none }
+  proof tree.falls_to_a_capacity(@forks, @capacities, at)
+  if @box.contains(at) { tree.place_at(@forks, at) } else { none }
 }
 
 // Returns the owner of each point.
@@ -186,12 +187,12 @@ pub fn Layout.rebalance<n>(
   }
 
   claim if succeeds {
-    tree.are_shifted(old @cuts, @cuts, points, @capacities, tolerance)
+    tree.are_shifted(old @forks, @forks, points, @capacities, tolerance)
   }
 
   // Cuts don't dither: once they've been rebalanced, the same points won't move them again.
-  claim if succeeds { tree.are_settled(@cuts, points, @capacities, tolerance) }
-  claim if tree.are_settled(old @cuts, points, @capacities, tolerance) { self == old self }
+  claim if succeeds { tree.are_settled(@forks, points, @capacities, tolerance) }
+  claim if tree.are_settled(old @forks, points, @capacities, tolerance) { self == old self }
 
   claim if fails problem {
     if problem is :wrong_owner_count {
@@ -207,9 +208,9 @@ pub fn Layout.rebalance<n>(
   if owners.size != points.size { fail :wrong_owner_count }
   check_points(@box, points)
   var scratch = copy points
-  tree.shift(edit @cuts, edit scratch, @capacities, tolerance)
-  proof tree.shifting_settles(old @cuts, @cuts, points, @capacities, tolerance)
-  migrate(@cuts, points, edit owners)
+  tree.shift(edit @forks, edit scratch, @capacities, tolerance)
+  proof tree.shifting_settles(old @forks, @forks, points, @capacities, tolerance)
+  migrate(@forks, points, edit owners)
 }
 
 // Brings the owners up to date and returns the changes, as rebalance does, but moves no cut. After
@@ -234,17 +235,18 @@ pub fn Layout.reassign<n>(self, points: [Point<n>], edit owners: [Worker]) -> Li
 
   if owners.size != points.size { fail :wrong_owner_count }
   check_points(@box, points)
-  migrate(@cuts, points, edit owners)
+  migrate(@forks, points, edit owners)
 }
 
-fn migrate<n>(cuts: [Cut<n>], points: [Point<n>], edit owners: [Worker]) -> List<Migration> {
+fn migrate<n>(forks: [Fork<n>], points: [Point<n>], edit owners: [Worker]) -> List<Migration> {
   require owners.size == points.size
-  claim every index, point in points { owners[index] == tree.falls_to(cuts, point.at) }
+  proved require tree.is_tree(forks)
+  claim every index, point in points { owners[index] == tree.falls_to(forks, point.at) }
   claim are_the_changes(result, old owners, owners)
 
   var migrations = List<Migration>()
   for index, point in points {
-    owner = tree.owner(cuts, point.at)
+    owner = tree.place_at(forks, point.at)
     if owner != owners[index] {
       migrations.push(Migration { point: index, from: owners[index], to: owner })
       owners[index] = owner

@@ -1,21 +1,25 @@
-// The tree of cuts, kept in a flat list. k workers have k - 1 cuts, and the root is the middle one.
-// The cuts before it divide the part below it among the first workers, and those after it divide
-// the part above among the rest. So a subtree is a slice, and cut i separates worker i from worker
-// i + 1.
+// The tree of cuts, kept in a flat list. Its leaves are the places for workers, which are numbered
+// from below to above, and k places have k - 1 forks. The root comes first, then the forks below
+// it, and then those above it. So a subtree is a slice.
 part proofs/tree
 
 import ./balance { Capacity, Percent, Shares }
 import ./space { Contact, Cut, Point, Region }
 import ./weights { max_int, min_int }
 
+// A cut, and how many of its subtree's places are below it. In that subtree, the side below has
+// forks[1..middle] and places[..middle], and the side above has the rest of each.
+pub data Fork<n> { cut: Cut<n>, middle: Size }
+
 // Makes fresh cuts that divide a region and its points. It reorders the points.
 pub fn build<n>(
   region: Region<n>,
   edit points: [Point<n>],
   capacities: [Capacity],
-) -> List<Cut<n>> {
+) -> List<Fork<n>> {
   require n > 0, capacities.size > 0
   proved require weights.are_in_range(points) and capacities.sum() <= max_int
+  claim is_tree(result)
   claim are_fresh(result, region, old points, capacities)
   claim shuts_out_idle(result, capacities)
 
@@ -24,8 +28,8 @@ pub fn build<n>(
 
   if capacities.size == 1 { return [] }
 
-  root = (capacities.size - 1) / 2
-  shares = shares_at(capacities, root)
+  middle = (capacities.size + 1) / 2
+  shares = shares_at(capacities, middle)
   axis = space.longest_axis(region)
   preferred = balance.proportional_position(region, axis, shares)
   cut = Cut<n> { axis, position: balance.best_position(points, axis, shares, preferred) }
@@ -35,15 +39,27 @@ pub fn build<n>(
 
   (below, above) = space.split(region, cut)
   count = partition(edit points, cut)
-  (lower, upper) = (capacities[..=root], capacities[root + 1..])
+  (lower, upper) = (capacities[..middle], capacities[middle..])
   spec parted = points
-  cuts_below = build(below, edit points[..count], lower)
-  cuts_above = build(above, edit points[count..], upper)
+  forks_below = build(below, edit points[..count], lower)
+  forks_above = build(above, edit points[count..], upper)
 
   // Each side was cut for the right points, though they were in another order.
-  proof fresh_in_any_order(cuts_below, below, parted[..count], points_below(old points, cut), lower)
-  proof fresh_in_any_order(cuts_above, above, parted[count..], points_above(old points, cut), upper)
-  cuts_below + [cut] + cuts_above
+  proof fresh_in_any_order(
+    forks_below,
+    below,
+    parted[..count],
+    points_below(old points, cut),
+    lower,
+  )
+  proof fresh_in_any_order(
+    forks_above,
+    above,
+    parted[count..],
+    points_above(old points, cut),
+    upper,
+  )
+  [Fork { cut, middle }] + forks_below + forks_above
 }
 
 // Moves the unbalanced cuts, from the root down, so that each is judged by the points that it has
@@ -51,41 +67,50 @@ pub fn build<n>(
 //
 // A cut that another has passed stays where it is, outside its region, until it's unbalanced too.
 pub fn shift<n>(
-  edit cuts: [Cut<n>],
+  edit forks: [Fork<n>],
   edit points: [Point<n>],
   capacities: [Capacity],
   tolerance: Percent,
 ) {
-  require capacities.size == cuts.size + 1
+  require capacities.size == forks.size + 1
   proved require weights.are_in_range(points) and capacities.sum() <= max_int
-  claim are_shifted(old cuts, cuts, old points, capacities, tolerance)
-  claim if shuts_out_idle(old cuts, capacities) { shuts_out_idle(cuts, capacities) }
+  proved require is_tree(forks)
+  claim is_tree(forks)
+  claim are_shifted(old forks, forks, old points, capacities, tolerance)
+  claim if shuts_out_idle(old forks, capacities) { shuts_out_idle(forks, capacities) }
 
   // allow(deep-input): each level halves the workers, so there are fewer than 64 levels.
-  decreases cuts.size
+  decreases forks.size
 
-  if cuts.is_empty() { return }
-  root = cuts.size / 2
-  shares = shares_at(capacities, root)
-  cut = cuts[root]
+  if forks.is_empty() { return }
+  middle = forks[0].middle
+  shares = shares_at(capacities, middle)
+  cut = forks[0].cut
   proof balance.far_cut_is_exact(points, cut, shares, tolerance)
   if not balance.is_balanced(points, cut, shares, tolerance) {
-    cuts[root].position = balance.best_position(points, cut.axis, shares, cut.position)
+    forks[0].cut.position = balance.best_position(points, cut.axis, shares, cut.position)
   }
 
-  count = partition(edit points, cuts[root])
-  (lower, upper) = (capacities[..=root], capacities[root + 1..])
+  count = partition(edit points, forks[0].cut)
+  (lower, upper) = (capacities[..middle], capacities[middle..])
   spec parted = points
-  shift(edit cuts[..root], edit points[..count], lower, tolerance)
-  shift(edit cuts[root + 1..], edit points[count..], upper, tolerance)
+  shift(edit forks[1..middle], edit points[..count], lower, tolerance)
+  shift(edit forks[middle..], edit points[count..], upper, tolerance)
 
-  spec was = old cuts
-  spec below = points_below(old points, cuts[root])
-  spec above = points_above(old points, cuts[root])
-  proof shifted_in_any_order(was[..root], cuts[..root], parted[..count], below, lower, tolerance)
+  spec was = old forks
+  spec below = points_below(old points, forks[0].cut)
+  spec above = points_above(old points, forks[0].cut)
   proof shifted_in_any_order(
-    was[root + 1..],
-    cuts[root + 1..],
+    was[1..middle],
+    forks[1..middle],
+    parted[..count],
+    below,
+    lower,
+    tolerance,
+  )
+  proof shifted_in_any_order(
+    was[middle..],
+    forks[middle..],
     parted[count..],
     above,
     upper,
@@ -93,32 +118,37 @@ pub fn shift<n>(
   )
 }
 
-// Returns the worker that a position falls to. Each step is arithmetic, since a branch on the side
-// would be mispredicted half the time.
-pub fn owner<n>(cuts: [Cut<n>], at: [Int; n]) -> Size {
-  claim result == falls_to(cuts, at)
+// Returns the place that a position falls to. Each `if` picks a value and compiles without a
+// branch, since a branch on the side would be mispredicted half the time.
+pub fn place_at<n>(forks: [Fork<n>], at: [Int; n]) -> Size {
+  proved require is_tree(forks)
+  claim result == falls_to(forks, at)
 
-  var first: Size = 0, count = cuts.size
-  while count > 0 {
-    invariant falls_to(cuts, at) == first + falls_to(cuts[first..first + count], at)
-    decreases count
+  var root = 0, end: Int = forks.size, first = 0
+  while root < end {
+    invariant root <= end <= forks.size and is_tree(forks[root..end])
+    invariant falls_to(forks, at) == first + falls_to(forks[root..end], at)
+    decreases end - root
 
-    above = Int(not cuts[first + count / 2].has_below(at))
-    first += above * (count / 2 + 1)
-    count = (count - above) / 2
+    middle = forks[root].middle
+    is_below = forks[root].cut.has_below(at)
+    first += if is_below { 0 } else { middle }
+    end = if is_below { root + middle } else { end }
+    root += if is_below { 1 } else { middle }
   }
 
   first
 }
 
-// Returns a worker's part of the region.
-pub fn cell<n>(cuts: [Cut<n>], region: Region<n>, worker: Size) -> Region<n> {
-  require worker <= cuts.size
+// Returns a place's part of the region.
+pub fn cell<n>(forks: [Fork<n>], region: Region<n>, place: Size) -> Region<n> {
+  require place <= forks.size
+  proved require is_tree(forks)
 
   // allow(deep-input): each level halves the workers, so there are fewer than 64 levels.
-  decreases cuts.size
+  decreases forks.size
   claim every at: [Int; n] {
-    result.contains(at) == (region.contains(at) and falls_to(cuts, at) == worker)
+    result.contains(at) == (region.contains(at) and falls_to(forks, at) == place)
   }
 
   claim every axis in 0..n {
@@ -126,55 +156,56 @@ pub fn cell<n>(cuts: [Cut<n>], region: Region<n>, worker: Size) -> Region<n> {
   }
 
   claim if space.is_part_of(region, region) { space.is_part_of(result, region) }
-  claim result == parts(cuts, region)[worker]
+  claim result == parts(forks, region)[place]
 
-  if cuts.is_empty() { return region }
-  root = cuts.size / 2
-  (below, above) = space.split(region, cuts[root])
-  if worker <= root {
-    cell(cuts[..root], below, worker)
+  if forks.is_empty() { return region }
+  middle = forks[0].middle
+  (below, above) = space.split(region, forks[0].cut)
+  if place < middle {
+    cell(forks[1..middle], below, place)
   } else {
-    cell(cuts[root + 1..], above, worker - root - 1)
+    cell(forks[middle..], above, place - middle)
   }
 }
 
-// Adds the workers whose parts of the region touch the target, in order, numbering them from first.
+// Adds the places whose parts of the region touch the target, in order, numbering them from first.
 pub fn add_touching<n>(
-  cuts: [Cut<n>],
+  forks: [Fork<n>],
   region: Region<n>,
   first: Size,
   target: Region<n>,
   contact: Contact,
   edit found: List<Size>,
 ) {
-  require first + cuts.size <= Size.max_items()
+  require first + forks.size <= Size.max_items()
+  proved require is_tree(forks)
 
   // allow(deep-input): each level halves the workers, so there are fewer than 64 levels.
-  decreases cuts.size
-  claim every worker: Size {
-    found.has(worker)
-      == ((old found).has(worker)
-        or (first <= worker <= first + cuts.size
-          and space.touches(cell(cuts, region, worker - first), target, contact)))
+  decreases forks.size
+  claim every place: Size {
+    found.has(place)
+      == ((old found).has(place)
+        or (first <= place <= first + forks.size
+          and space.touches(cell(forks, region, place - first), target, contact)))
   }
 
-  claim if is_rising(old found) and (every worker in old found { worker < first }) {
-    is_rising(found) and every worker in found { worker <= first + cuts.size }
+  claim if is_rising(old found) and (every place in old found { place < first }) {
+    is_rising(found) and every place in found { place <= first + forks.size }
   }
 
   if not space.touches(region, target, contact) { return }
-  if cuts.is_empty() { return found.push(first) }
-  root = cuts.size / 2
-  (below, above) = space.split(region, cuts[root])
-  add_touching(cuts[..root], below, first, target, contact, edit found)
-  add_touching(cuts[root + 1..], above, first + root + 1, target, contact, edit found)
+  if forks.is_empty() { return found.push(first) }
+  middle = forks[0].middle
+  (below, above) = space.split(region, forks[0].cut)
+  add_touching(forks[1..middle], below, first, target, contact, edit found)
+  add_touching(forks[middle..], above, first + middle, target, contact, edit found)
 }
 
-fn shares_at(capacities: [Capacity], root: Size) -> Shares {
-  require root < capacities.size
+fn shares_at(capacities: [Capacity], middle: Size) -> Shares {
+  require middle <= capacities.size
   proved require capacities.sum() <= max_int
 
-  Shares { below: capacities[..=root].sum(), above: capacities[root + 1..].sum() }
+  Shares { below: capacities[..middle].sum(), above: capacities[middle..].sum() }
 }
 
 // Moves the points that are below a cut to the front, and returns how many there are. It swaps
@@ -211,96 +242,106 @@ pub spec fn is_rising(workers: [Size]) -> Bool {
   }
 }
 
-// Every worker's part of the region.
-pub spec fn parts<n>(cuts: [Cut<n>], region: Region<n>) -> [Region<n>] {
-  claim result.size == cuts.size + 1
-
-  if cuts.size == 0 { return [region] }
-  root = cuts.size / 2
-  (below, above) = space.split(region, cuts[root])
-  parts(cuts[..root], below) + parts(cuts[root + 1..], above)
+// Each fork has a place on both sides.
+pub spec fn is_tree<n>(forks: [Fork<n>]) -> Bool {
+  if forks.size == 0 { return true }
+  middle = forks[0].middle
+  1 <= middle <= forks.size and is_tree(forks[1..middle]) and is_tree(forks[middle..])
 }
 
-// The worker that a position falls to.
-pub spec fn falls_to<n>(cuts: [Cut<n>], at: [Int; n]) -> Int {
-  claim 0 <= result <= cuts.size
+// Every place's part of the region.
+pub spec fn parts<n>(forks: [Fork<n>], region: Region<n>) -> [Region<n>] {
+  require is_tree(forks)
+  claim result.size == forks.size + 1
 
-  if cuts.size == 0 { return 0 }
-  root = cuts.size / 2
-  if at[cuts[root].axis] < cuts[root].position {
-    falls_to(cuts[..root], at)
+  if forks.size == 0 { return [region] }
+  middle = forks[0].middle
+  (below, above) = space.split(region, forks[0].cut)
+  parts(forks[1..middle], below) + parts(forks[middle..], above)
+}
+
+// The place that a position falls to.
+pub spec fn falls_to<n>(forks: [Fork<n>], at: [Int; n]) -> Int {
+  require is_tree(forks)
+  claim 0 <= result <= forks.size
+
+  if forks.size == 0 { return 0 }
+  middle = forks[0].middle
+  if at[forks[0].cut.axis] < forks[0].cut.position {
+    falls_to(forks[1..middle], at)
   } else {
-    root + 1 + falls_to(cuts[root + 1..], at)
+    middle + falls_to(forks[middle..], at)
   }
 }
 
 // Every cut crosses the longest side of its region, at the best position for that region's points
 // and workers. Where the weight leaves a choice, the space is shared by capacity.
 pub spec fn are_fresh<n>(
-  cuts: [Cut<n>],
+  forks: [Fork<n>],
   region: Region<n>,
   points: [Point<n>],
   capacities: [Capacity],
 ) -> Bool {
-  if capacities.size != cuts.size + 1 { return false }
-  if cuts.size == 0 { return true }
-  root = cuts.size / 2
-  cut = cuts[root]
-  (lower, upper) = (capacities[..=root], capacities[root + 1..])
+  if not is_tree(forks) or capacities.size != forks.size + 1 { return false }
+  if forks.size == 0 { return true }
+  middle = forks[0].middle
+  cut = forks[0].cut
+  (lower, upper) = (capacities[..middle], capacities[middle..])
   (below, above) = space.split(region, cut)
   space.is_longest(region, cut.axis)
     and balance.is_best(points, cut.axis, cut.position, lower.sum(), upper.sum())
     and balance.shares_space(points, region, cut, lower.sum(), upper.sum())
-    and are_fresh(cuts[..root], below, points_below(points, cut), lower)
-    and are_fresh(cuts[root + 1..], above, points_above(points, cut), upper)
+    and are_fresh(forks[1..middle], below, points_below(points, cut), lower)
+    and are_fresh(forks[middle..], above, points_above(points, cut), upper)
 }
 
 // Wherever one side of a cut has no capacity, the cut is so far out that nothing falls to that
 // side.
-pub spec fn shuts_out_idle<n>(cuts: [Cut<n>], capacities: [Capacity]) -> Bool {
-  if capacities.size != cuts.size + 1 { return false }
-  if cuts.size == 0 { return true }
-  root = cuts.size / 2
-  position = cuts[root].position
-  (lower, upper) = (capacities[..=root], capacities[root + 1..])
+pub spec fn shuts_out_idle<n>(forks: [Fork<n>], capacities: [Capacity]) -> Bool {
+  if not is_tree(forks) or capacities.size != forks.size + 1 { return false }
+  if forks.size == 0 { return true }
+  middle = forks[0].middle
+  position = forks[0].cut.position
+  (lower, upper) = (capacities[..middle], capacities[middle..])
   (if lower.sum() == 0 { position == min_int } else { upper.sum() > 0 or position == max_int })
-    and shuts_out_idle(cuts[..root], lower)
-    and shuts_out_idle(cuts[root + 1..], upper)
+    and shuts_out_idle(forks[1..middle], lower)
+    and shuts_out_idle(forks[middle..], upper)
 }
 
 // Every cut has followed the rule for rebalancing, with the points that the moved cuts around it
 // give it.
 pub spec fn are_shifted<n>(
-  before: [Cut<n>],
-  after: [Cut<n>],
+  before: [Fork<n>],
+  after: [Fork<n>],
   points: [Point<n>],
   capacities: [Capacity],
   tolerance: Int,
 ) -> Bool {
   if after.size != before.size or capacities.size != before.size + 1 { return false }
   if before.size == 0 { return true }
-  root = before.size / 2
-  cut = after[root]
-  (lower, upper) = (capacities[..=root], capacities[root + 1..])
-  is_shifted(before[root], cut, points, lower.sum(), upper.sum(), tolerance)
-    and are_shifted(before[..root], after[..root], points_below(points, cut), lower, tolerance)
+  middle = before[0].middle
+  if not is_tree(before) or after[0].middle != middle { return false }
+  cut = after[0].cut
+  (lower, upper) = (capacities[..middle], capacities[middle..])
+  is_shifted(before[0].cut, cut, points, lower.sum(), upper.sum(), tolerance)
     and are_shifted(
-      before[root + 1..],
-      after[root + 1..],
-      points_above(points, cut),
-      upper,
+      before[1..middle],
+      after[1..middle],
+      points_below(points, cut),
+      lower,
       tolerance,
     )
+    and are_shifted(before[middle..], after[middle..], points_above(points, cut), upper, tolerance)
 }
 
 // The rule for rebalancing leaves every cut where it is.
 pub spec fn are_settled<n>(
-  cuts: [Cut<n>],
+  forks: [Fork<n>],
   points: [Point<n>],
   capacities: [Capacity],
   tolerance: Int,
 ) -> Bool {
-  are_shifted(cuts, cuts, points, capacities, tolerance)
+  are_shifted(forks, forks, points, capacities, tolerance)
 }
 
 // A balanced cut has stayed, and any other has gone to the nearest of the best positions on its

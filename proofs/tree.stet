@@ -1,26 +1,26 @@
 part of tree
 
-pub proof fn falls_to_a_capacity<n>(cuts: [Cut<n>], capacities: [Capacity], at: [Int; n]) {
-  require shuts_out_idle(cuts, capacities), capacities.sum() > 0
-  claim if (every axis in 0..n { at[axis] < max_int }) { capacities[falls_to(cuts, at)] > 0 }
+pub proof fn falls_to_a_capacity<n>(forks: [Fork<n>], capacities: [Capacity], at: [Int; n]) {
+  require shuts_out_idle(forks, capacities), capacities.sum() > 0
+  claim if (every axis in 0..n { at[axis] < max_int }) { capacities[falls_to(forks, at)] > 0 }
 
-  if cuts.size == 0 { return }
-  root = cuts.size / 2
-  (lower, upper) = (capacities[..=root], capacities[root + 1..])
-  if lower.sum() > 0 { falls_to_a_capacity(cuts[..root], lower, at) }
-  if upper.sum() > 0 { falls_to_a_capacity(cuts[root + 1..], upper, at) }
+  if forks.size == 0 { return }
+  middle = forks[0].middle
+  (lower, upper) = (capacities[..middle], capacities[middle..])
+  if lower.sum() > 0 { falls_to_a_capacity(forks[1..middle], lower, at) }
+  if upper.sum() > 0 { falls_to_a_capacity(forks[middle..], upper, at) }
 }
 
-pub proof fn parts_add_up<n>(cuts: [Cut<n>], region: Region<n>) {
-  require space.is_part_of(region, region)
-  claim parts(cuts, region).sum(part => space.volume(part, n)) == space.volume(region, n)
+pub proof fn parts_add_up<n>(forks: [Fork<n>], region: Region<n>) {
+  require is_tree(forks), space.is_part_of(region, region)
+  claim parts(forks, region).sum(part => space.volume(part, n)) == space.volume(region, n)
 
-  if cuts.size == 0 { return }
-  root = cuts.size / 2
-  (below, above) = space.split(region, cuts[root])
-  halves_add_up(region, below, above, cuts[root].axis, n)
-  parts_add_up(cuts[..root], below)
-  parts_add_up(cuts[root + 1..], above)
+  if forks.size == 0 { return }
+  middle = forks[0].middle
+  (below, above) = space.split(region, forks[0].cut)
+  halves_add_up(region, below, above, forks[0].cut.axis, n)
+  parts_add_up(forks[1..middle], below)
+  parts_add_up(forks[middle..], above)
 }
 
 // The halves share every side but the one that was cut.
@@ -49,8 +49,8 @@ proof fn halves_add_up<n>(
 }
 
 pub proof fn shifting_settles<n>(
-  before: [Cut<n>],
-  after: [Cut<n>],
+  before: [Fork<n>],
+  after: [Fork<n>],
   points: [Point<n>],
   capacities: [Capacity],
   tolerance: Int,
@@ -60,10 +60,10 @@ pub proof fn shifting_settles<n>(
   claim if are_settled(before, points, capacities, tolerance) { after == before }
 
   if before.size == 0 { return }
-  root = before.size / 2
-  (below, above) = (points_below(points, after[root]), points_above(points, after[root]))
-  shifting_settles(before[..root], after[..root], below, capacities[..=root], tolerance)
-  shifting_settles(before[root + 1..], after[root + 1..], above, capacities[root + 1..], tolerance)
+  middle = before[0].middle
+  (below, above) = (points_below(points, after[0].cut), points_above(points, after[0].cut))
+  shifting_settles(before[1..middle], after[1..middle], below, capacities[..middle], tolerance)
+  shifting_settles(before[middle..], after[middle..], above, capacities[middle..], tolerance)
 }
 
 // The code reorders the points as it goes. The rest of these lemmas say that their order doesn't
@@ -98,36 +98,36 @@ proof fn parts_in_range<n>(a: [Point<n>], b: [Point<n>], count: Int) {
 }
 
 proof fn fresh_in_any_order<n>(
-  cuts: [Cut<n>],
+  forks: [Fork<n>],
   region: Region<n>,
   a: [Point<n>],
   b: [Point<n>],
   capacities: [Capacity],
 ) {
-  require is_permutation(a, b), are_fresh(cuts, region, a, capacities)
-  claim are_fresh(cuts, region, b, capacities)
+  require is_permutation(a, b), are_fresh(forks, region, a, capacities)
+  claim are_fresh(forks, region, b, capacities)
 
-  if cuts.size == 0 { return }
-  root = cuts.size / 2
-  cut = cuts[root]
+  if forks.size == 0 { return }
+  middle = forks[0].middle
+  cut = forks[0].cut
   (below, above) = space.split(region, cut)
   weights_in_any_order(a, b, cut.axis)
 
   // Each side gets the same points from both lists, so the induction applies to it.
   sides_in_any_order(a, b, cut)
   fresh_in_any_order(
-    cuts[..root],
+    forks[1..middle],
     below,
     points_below(a, cut),
     points_below(b, cut),
-    capacities[..=root],
+    capacities[..middle],
   )
   fresh_in_any_order(
-    cuts[root + 1..],
+    forks[middle..],
     above,
     points_above(a, cut),
     points_above(b, cut),
-    capacities[root + 1..],
+    capacities[middle..],
   )
 }
 
@@ -148,8 +148,8 @@ proof fn one_shifted_in_any_order<n>(
 }
 
 proof fn shifted_in_any_order<n>(
-  before: [Cut<n>],
-  after: [Cut<n>],
+  before: [Fork<n>],
+  after: [Fork<n>],
   a: [Point<n>],
   b: [Point<n>],
   capacities: [Capacity],
@@ -159,27 +159,27 @@ proof fn shifted_in_any_order<n>(
   claim are_shifted(before, after, b, capacities, tolerance)
 
   if before.size == 0 { return }
-  root = before.size / 2
-  cut = after[root]
-  (below, above) = (capacities[..=root].sum(), capacities[root + 1..].sum())
-  one_shifted_in_any_order(before[root], cut, a, b, below, above, tolerance)
+  middle = before[0].middle
+  cut = after[0].cut
+  (below, above) = (capacities[..middle].sum(), capacities[middle..].sum())
+  one_shifted_in_any_order(before[0].cut, cut, a, b, below, above, tolerance)
 
   // Each side gets the same points from both lists, so the induction applies to it.
   sides_in_any_order(a, b, cut)
   shifted_in_any_order(
-    before[..root],
-    after[..root],
+    before[1..middle],
+    after[1..middle],
     points_below(a, cut),
     points_below(b, cut),
-    capacities[..=root],
+    capacities[..middle],
     tolerance,
   )
   shifted_in_any_order(
-    before[root + 1..],
-    after[root + 1..],
+    before[middle..],
+    after[middle..],
     points_above(a, cut),
     points_above(b, cut),
-    capacities[root + 1..],
+    capacities[middle..],
     tolerance,
   )
 }
