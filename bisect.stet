@@ -7,6 +7,7 @@ pub module
 must not panic
 
 import ./balance
+import ./roster { Member }
 import ./space
 import ./tree { Fork }
 import ./weights { max_int }
@@ -55,11 +56,17 @@ pub type Layout<n> {
   pub readonly box: Region<n>,
   pub readonly capacities: List<Capacity>,
   forks: List<Fork<n>>,
-} where capacities.size == forks.size + 1
+
+  // Who has each of the tree's places, and which place each worker has.
+  members: List<Member>,
+  places: List<Size?>,
+} where members.size == forks.size + 1 and places.size == capacities.size
   claim every axis in 0..n { @box.low[axis] < @box.high[axis] }
   claim 0 < @capacities.sum() <= max_int
   claim tree.is_tree(@forks)
-  claim tree.shuts_out_idle(@forks, @capacities)
+  claim tree.shuts_out_idle(@forks, @members.map(member => member.capacity))
+  claim roster.is_roster(@members, @capacities)
+  claim roster.are_places(@places, @members)
 
 // Divides the box among the workers, so that each one's weight follows its capacity.
 pub fn divide<n>(box: Region<n>, points: [Point<n>], capacities: [Capacity]) -> Layout<n>
@@ -81,12 +88,18 @@ pub fn divide<n>(box: Region<n>, points: [Point<n>], capacities: [Capacity]) -> 
 
   claim if succeeds { result.box == box and result.capacities == capacities }
   claim if succeeds { tree.are_fresh(result.forks, box, points, capacities) }
+  claim if succeeds {
+    every place, member in result.members { member.worker == place }
+  }
 
   if box.is_empty() { fail :empty_box }
   check_capacities(capacities)
   check_points(box, points)
   var scratch = copy points
-  Layout { box, capacities, forks: tree.build(box, edit scratch, capacities) }
+  forks = tree.build(box, edit scratch, capacities)
+  members = roster.in_order(capacities)
+  places = roster.places(members, capacities)
+  Layout { box, capacities, forks, members, places }
 }
 
 // Returns a worker's cell, which may be empty.
@@ -101,9 +114,10 @@ pub fn Layout.cell<n>(self, worker: Worker) -> Region<n> {
 
   // Even an empty cell has its corners in the box, and no side of negative length.
   claim space.is_part_of(result, @box)
-  claim result == tree.parts(@forks, @box)[worker]
+  claim result == @part_of(worker)
 
-  tree.cell(@forks, @box, worker)
+  place = @places[worker] else return Region { low: @box.low, high: @box.low }
+  tree.cell(@forks, @box, place)
 }
 
 // Returns every worker's cell.
@@ -116,7 +130,7 @@ pub fn Layout.cells<n>(self) -> List<Region<n>> {
     every at: [Int; n] { cell.contains(at) == (@owner(at) == worker) }
   }
 
-  claim result == tree.parts(@forks, @box)
+  claim every worker, cell in result { cell == @part_of(worker) }
 
   // Their areas or volumes add up to the box's, and the empty ones needn't be left out.
   claim every cell in result { space.is_part_of(cell, @box) }
@@ -140,9 +154,12 @@ pub fn Layout.neighbors<n>(self, worker: Worker, contact: Contact = :face) -> Li
   // They're in order, and none is listed twice.
   claim tree.is_rising(result)
 
-  var found = List<Worker>()
+  var found = List<Size>()
   tree.add_touching(@forks, @box, 0, @cell(worker), contact, edit found)
-  found.filter(other => other != worker)
+  var others = found.map(place => @members[place].worker)
+  others.retain(other => other != worker)
+  others.sort()
+  others
 }
 
 // Returns the worker whose cell has this position, or none if it's outside the box.
@@ -154,8 +171,8 @@ pub fn Layout.owner<n>(self, at: [Int; n]) -> Worker? {
   // A worker with no capacity owns nothing, so no call gives it a point.
   claim if result is some(worker) { @capacities[worker] > 0 }
 
-  proof tree.falls_to_a_capacity(@forks, @capacities, at)
-  if @box.contains(at) { tree.place_at(@forks, at) } else { none }
+  proof tree.falls_to_a_capacity(@forks, @members.map(member => member.capacity), at)
+  if @box.contains(at) { @members[tree.place_at(@forks, at)].worker } else { none }
 }
 
 // Returns the owner of each point.
@@ -186,13 +203,14 @@ pub fn Layout.rebalance<n>(
     @are_owners(owners, points) and are_the_changes(result, old owners, owners)
   }
 
+  spec by_place = (old @members).map(member => member.capacity)
   claim if succeeds {
-    tree.are_shifted(old @forks, @forks, points, @capacities, tolerance)
+    tree.are_shifted(old @forks, @forks, points, by_place, tolerance)
   }
 
   // Cuts don't dither: once they've been rebalanced, the same points won't move them again.
-  claim if succeeds { tree.are_settled(@forks, points, @capacities, tolerance) }
-  claim if tree.are_settled(old @forks, points, @capacities, tolerance) { self == old self }
+  claim if succeeds { tree.are_settled(@forks, points, by_place, tolerance) }
+  claim if tree.are_settled(old @forks, points, by_place, tolerance) { self == old self }
 
   claim if fails problem {
     if problem is :wrong_owner_count {
@@ -204,13 +222,14 @@ pub fn Layout.rebalance<n>(
 
   claim if fails { self == old self and owners == old owners }
   claim @box == old @box and @capacities == old @capacities
+  claim @members == old @members
 
   if owners.size != points.size { fail :wrong_owner_count }
   check_points(@box, points)
   var scratch = copy points
-  tree.shift(edit @forks, edit scratch, @capacities, tolerance)
-  proof tree.shifting_settles(old @forks, @forks, points, @capacities, tolerance)
-  migrate(@forks, points, edit owners)
+  tree.shift(edit @forks, edit scratch, @members.map(member => member.capacity), tolerance)
+  proof tree.shifting_settles(old @forks, @forks, points, by_place, tolerance)
+  @migrate(points, edit owners)
 }
 
 // Brings the owners up to date and returns the changes, as rebalance does, but moves no cut. After
@@ -235,18 +254,20 @@ pub fn Layout.reassign<n>(self, points: [Point<n>], edit owners: [Worker]) -> Li
 
   if owners.size != points.size { fail :wrong_owner_count }
   check_points(@box, points)
-  migrate(@forks, points, edit owners)
+  @migrate(points, edit owners)
 }
 
-fn migrate<n>(forks: [Fork<n>], points: [Point<n>], edit owners: [Worker]) -> List<Migration> {
+fn Layout.migrate<n>(self, points: [Point<n>], edit owners: [Worker]) -> List<Migration> {
   require owners.size == points.size
-  proved require tree.is_tree(forks)
-  claim every index, point in points { owners[index] == tree.falls_to(forks, point.at) }
+  claim every index, point in points {
+    owners[index] == @members[tree.falls_to(@forks, point.at)].worker
+  }
+
   claim are_the_changes(result, old owners, owners)
 
   var migrations = List<Migration>()
   for index, point in points {
-    owner = tree.place_at(forks, point.at)
+    owner = @members[tree.place_at(@forks, point.at)].worker
     if owner != owners[index] {
       migrations.push(Migration { point: index, from: owners[index], to: owner })
       owners[index] = owner
@@ -295,6 +316,14 @@ pub spec fn is_wrong_with<n>(problem: Problem, box: Region<n>, points: [Point<n>
     :too_much_weight => points.sum(point => point.weight) > Int.max_value()
     else => false
   }
+}
+
+// The cell that the cuts give a worker. One that has no place gets just a corner of the box.
+spec fn Layout.part_of<n>(self, worker: Int) -> Region<n> {
+  require 0 <= worker < @places.size
+
+  place = @places[worker] else return Region { low: @box.low, high: @box.low }
+  tree.parts(@forks, @box)[place]
 }
 
 pub spec fn Layout.are_owners<n>(self, owners: [Worker], points: [Point<n>]) -> Bool {
