@@ -21,6 +21,39 @@ pub fn places(members: [Member], capacities: [Capacity]) -> List<Size?> {
   found
 }
 
+// Returns the members with their new capacities, and the joiners that still need a place, in order.
+// The lowest-numbered joiners have taken the places of the lowest-numbered leavers. Any other place
+// whose worker isn't active both before and after is vacant, which it shows by a capacity of 0.
+pub fn replace_leavers(
+  members: [Member],
+  before: [Capacity],
+  after: [Capacity],
+) -> (List<Member>, List<Member>) {
+  proved require is_roster(members, before)
+
+  joiners =
+    in_order(after).filter(member => member.capacity > 0 and not is_active(before, member.worker))
+  var placed = members.map(member => {
+    stays = member.capacity > 0 and is_active(after, member.worker)
+    Member { ..member, capacity: if stays { after[member.worker] } else { 0 } }
+  })
+
+  var count: Size = 0
+  for worker, held in places(members, before) {
+    leaves = is_active(before, worker) and not is_active(after, worker)
+    if leaves and held is some(place) and count < joiners.size {
+      placed[place] = joiners[count]
+      count += 1
+    }
+  }
+
+  (placed, joiners[count..])
+}
+
+pub fn is_active(capacities: [Capacity], worker: Size) -> Bool {
+  worker < capacities.size and capacities[worker] > 0
+}
+
 // Each member is a listed worker with its own capacity. None is there twice, and no worker that has
 // any capacity is missing.
 pub spec fn is_roster(members: [Member], capacities: [Capacity]) -> Bool {
