@@ -59,7 +59,17 @@ pub fn build<n>(
     points_above(old points, cut),
     upper,
   )
-  [Fork { cut, middle }] + forks_below + forks_above
+  forked(cut, forks_below, forks_above)
+}
+
+// Returns the tree that has a cut at its root, and these trees on its sides.
+pub fn forked<n>(cut: Cut<n>, below: [Fork<n>], above: [Fork<n>]) -> List<Fork<n>> {
+  spec middle = below.size + 1
+  claim result.size == middle + above.size and result[0].cut == cut and result[0].middle == middle
+  claim result[1..middle] == below and result[middle..] == above
+  claim if is_tree(below) and is_tree(above) { is_tree(result) }
+
+  [Fork { cut, middle: below.size + 1 }] + below + above
 }
 
 // Moves the unbalanced cuts, from the root down, so that each is judged by the points that it has
@@ -79,7 +89,7 @@ pub fn shift<n>(
   claim are_shifted(old forks, forks, old points, capacities, tolerance)
   claim if shuts_out_idle(old forks, capacities) { shuts_out_idle(forks, capacities) }
 
-  // allow(deep-input): each level halves the workers, so there are fewer than 64 levels.
+  // allow(deep-input): a tree has fewer than 64 levels.
   decreases forks.size
 
   if forks.is_empty() { return }
@@ -145,7 +155,7 @@ pub fn cell<n>(forks: [Fork<n>], region: Region<n>, place: Size) -> Region<n> {
   require place <= forks.size
   proved require is_tree(forks)
 
-  // allow(deep-input): each level halves the workers, so there are fewer than 64 levels.
+  // allow(deep-input): a tree has fewer than 64 levels.
   decreases forks.size
   claim every at: [Int; n] {
     result.contains(at) == (region.contains(at) and falls_to(forks, at) == place)
@@ -180,7 +190,7 @@ pub fn add_touching<n>(
   require first + forks.size <= Size.max_items()
   proved require is_tree(forks)
 
-  // allow(deep-input): each level halves the workers, so there are fewer than 64 levels.
+  // allow(deep-input): a tree has fewer than 64 levels.
   decreases forks.size
   claim every place: Size {
     found.has(place)
