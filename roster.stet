@@ -54,6 +54,8 @@ pub fn is_active(capacities: [Capacity], worker: Size) -> Bool {
   worker < capacities.size and capacities[worker] > 0
 }
 
+pub spec fn total(members: [Member]) -> Int { members.sum(member => member.capacity) }
+
 // Each member is a listed worker with its own capacity. None is there twice, and no worker that has
 // any capacity is missing.
 pub spec fn is_roster(members: [Member], capacities: [Capacity]) -> Bool {

@@ -29,14 +29,7 @@ pub fn build<n>(
   if capacities.size == 1 { return [] }
 
   middle = (capacities.size + 1) / 2
-  shares = shares_at(capacities, middle)
-  axis = space.longest_axis(region)
-  preferred = balance.proportional_position(region, axis, shares)
-  cut = Cut<n> { axis, position: balance.best_position(points, axis, shares, preferred) }
-  proof balance.far_cut_is_exact(points, Cut<n> { axis, position: preferred }, shares, 0)
-  prove if shares.below == 0 or shares.above == 0 { cut.position == preferred }
-  proof balance.best_shares_space(points, region, cut, shares, preferred)
-
+  cut = fresh_cut(region, points, shares_at(capacities, middle))
   (below, above) = space.split(region, cut)
   count = partition(edit points, cut)
   (lower, upper) = (capacities[..middle], capacities[middle..])
@@ -60,6 +53,25 @@ pub fn build<n>(
     upper,
   )
   forked(cut, forks_below, forks_above)
+}
+
+pub fn fresh_cut<n>(region: Region<n>, points: [Point<n>], shares: Shares) -> Cut<n> {
+  require n > 0
+  proved require weights.are_in_range(points)
+  claim is_fresh(result, region, points, shares.below, shares.above)
+  claim if shares.below == 0 {
+    result.position == min_int
+  } else {
+    shares.above > 0 or result.position == max_int
+  }
+
+  axis = space.longest_axis(region)
+  preferred = balance.proportional_position(region, axis, shares)
+  cut = Cut<n> { axis, position: balance.best_position(points, axis, shares, preferred) }
+  proof balance.far_cut_is_exact(points, Cut<n> { axis, position: preferred }, shares, 0)
+  prove if shares.below == 0 or shares.above == 0 { cut.position == preferred }
+  proof balance.best_shares_space(points, region, cut, shares, preferred)
+  cut
 }
 
 // Returns the tree that has a cut at its root, and these trees on its sides.
@@ -220,7 +232,7 @@ fn shares_at(capacities: [Capacity], middle: Size) -> Shares {
 
 // Moves the points that are below a cut to the front, and returns how many there are. It swaps
 // every point, since a branch here would be mispredicted half the time.
-fn partition<n>(edit points: [Point<n>], cut: Cut<n>) -> Size {
+pub fn partition<n>(edit points: [Point<n>], cut: Cut<n>) -> Size {
   claim result <= points.size
   claim is_permutation(points[..result], points_below(old points, cut))
   claim is_permutation(points[result..], points_above(old points, cut))
@@ -284,8 +296,21 @@ pub spec fn falls_to<n>(forks: [Fork<n>], at: [Int; n]) -> Int {
   }
 }
 
-// Every cut crosses the longest side of its region, at the best position for that region's points
-// and workers. Where the weight leaves a choice, the space is shared by capacity.
+// The cut crosses the longest side of its region, at the best position for these points and
+// capacities. Where the weight leaves a choice, the space is shared by capacity.
+pub spec fn is_fresh<n>(
+  cut: Cut<n>,
+  region: Region<n>,
+  points: [Point<n>],
+  below: Int,
+  above: Int,
+) -> Bool {
+  space.is_longest(region, cut.axis)
+    and balance.is_best(points, cut.axis, cut.position, below, above)
+    and balance.shares_space(points, region, cut, below, above)
+}
+
+// Every cut is fresh for its own region, and that region's points and workers.
 pub spec fn are_fresh<n>(
   forks: [Fork<n>],
   region: Region<n>,
@@ -298,9 +323,7 @@ pub spec fn are_fresh<n>(
   cut = forks[0].cut
   (lower, upper) = (capacities[..middle], capacities[middle..])
   (below, above) = space.split(region, cut)
-  space.is_longest(region, cut.axis)
-    and balance.is_best(points, cut.axis, cut.position, lower.sum(), upper.sum())
-    and balance.shares_space(points, region, cut, lower.sum(), upper.sum())
+  is_fresh(cut, region, points, lower.sum(), upper.sum())
     and are_fresh(forks[1..middle], below, points_below(points, cut), lower)
     and are_fresh(forks[middle..], above, points_above(points, cut), upper)
 }
@@ -370,10 +393,10 @@ pub spec fn is_shifted<n>(
     and balance.is_nearest(points, after.axis, after.position, below, above, before.position)
 }
 
-spec fn points_below<n>(points: [Point<n>], cut: Cut<n>) -> [Point<n>] {
+pub spec fn points_below<n>(points: [Point<n>], cut: Cut<n>) -> [Point<n>] {
   points.filter(point => point.at[cut.axis] < cut.position)
 }
 
-spec fn points_above<n>(points: [Point<n>], cut: Cut<n>) -> [Point<n>] {
+pub spec fn points_above<n>(points: [Point<n>], cut: Cut<n>) -> [Point<n>] {
   points.filter(point => point.at[cut.axis] >= cut.position)
 }
