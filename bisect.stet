@@ -7,6 +7,7 @@ pub module
 must not panic
 
 import ./balance
+import ./reshape
 import ./roster { Member }
 import ./space
 import ./tree { Fork }
@@ -230,6 +231,59 @@ pub fn Layout.rebalance<n>(
   tree.shift(edit @forks, edit scratch, @members.map(member => member.capacity), tolerance)
   proof tree.shifting_settles(old @forks, @forks, points, by_place, tolerance)
   @migrate(points, edit owners)
+}
+
+// Lets workers join, leave and change capacity, and then rebalances. Workers keep their numbers,
+// and one is active if it's listed with a capacity above 0. A joiner takes a leaver's cell if there
+// is one, and otherwise part of another worker's. The migrations lead from the given owners to the
+// final ones, so no point is listed twice.
+pub fn Layout.change_workers<n>(
+  edit self,
+  capacities: [Capacity],
+  points: [Point<n>],
+  edit owners: [Worker],
+  tolerance: Percent = 5,
+) -> List<Migration> fails Problem {
+  claim terminates
+  claim succeeds
+    == (0 < capacities.sum() <= Int.max_value()
+      and owners.size == points.size
+      and are_acceptable(@box, points))
+  claim if succeeds { @capacities == capacities }
+  claim if succeeds {
+    @are_owners(owners, points) and are_the_changes(result, old owners, owners)
+  }
+
+  claim if fails problem {
+    match problem {
+      :no_capacity => capacities.sum() == 0
+      :too_much_capacity => capacities.sum() > Int.max_value()
+      :wrong_owner_count => owners.size != points.size
+      else => is_wrong_with(problem, @box, points)
+    }
+  }
+
+  claim if fails { self == old self and owners == old owners }
+  claim @box == old @box
+
+  check_capacities(capacities)
+  if owners.size != points.size { fail :wrong_owner_count }
+  check_points(@box, points)
+  self = @regrouped(capacities, points)
+  @rebalance(points, edit owners, tolerance)
+}
+
+// Returns the layout once the leavers have gone and the joiners have entered, with no cut moved.
+fn Layout.regrouped<n>(self, capacities: [Capacity], points: [Point<n>]) -> Layout<n> {
+  proved require 0 < capacities.sum() <= max_int and weights.are_in_range(points)
+
+  (placed, joiners) = roster.replace_leavers(@members, @capacities, capacities)
+  kept = reshape.leave(@forks, placed)
+  hosts = placed.filter(member => member.capacity > 0)
+  var scratch = copy points
+  reshape.Team { forks, members } = reshape.join(kept, hosts, joiners, @box, edit scratch)
+  places = roster.places(members, capacities)
+  Layout { box: @box, capacities, forks, members, places }
 }
 
 // Brings the owners up to date and returns the changes, as rebalance does, but moves no cut. After

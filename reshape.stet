@@ -59,8 +59,8 @@ pub fn join<n>(
   (below, above) = space.split(region, cut)
   (lower, upper) = (members[..middle], members[middle..])
   count = tree.partition(edit points, cut)
-  (to_lower, to_upper) =
-    pick_sides(joiners, side(lower, points[..count]), side(upper, points[count..]))
+  sides = (side(lower, points[..count]), side(upper, points[count..]))
+  (to_lower, to_upper) = pick_sides(joiners, sides)
   team_below = join(forks[1..middle], lower, to_lower, below, edit points[..count])
   team_above = join(forks[middle..], upper, to_upper, above, edit points[count..])
   Team {
@@ -77,13 +77,10 @@ fn side<n>(members: [Member], points: [Point<n>]) -> Side {
 }
 
 // Returns the joiners that go below a cut and those that go above it, each in order.
-fn pick_sides(
-  joiners: [Member],
-  take below: Side,
-  take above: Side,
-) -> (List<Member>, List<Member>) {
-  proved require below.capacity + above.capacity + roster.total(joiners) <= max_int
+fn pick_sides(joiners: [Member], sides: (Side, Side)) -> (List<Member>, List<Member>) {
+  proved require sides.0.capacity + sides.1.capacity + roster.total(joiners) <= max_int
 
+  var below = sides.0, above = sides.1
   var lower = List<Member>(), upper = List<Member>()
   for joiner in joiners {
     if goes_below(below, above) {

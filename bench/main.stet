@@ -40,6 +40,19 @@ fn run(point_count: Size, worker_count: Size) {
 
   Console.print("{links.sum(neighbors => neighbors.size) / 2} pairs of neighbors")
   Console.print("{still.size} migrations at rest, and {moved.size} after the drift")
+
+  changes = [
+    ("one worker joins", capacities + [1]),
+    ("it leaves", capacities),
+    ("the workers double", capacities + capacities),
+    ("the first half leave", capacities.map(_ => Capacity(0)) + capacities),
+    ("all but one leave", [1]),
+    ("they join again", capacities),
+  ]
+  for (label, next) in changes {
+    migrations = timed(label, () => layout.change_workers(next, points, edit owners))
+    Console.print("  {migrations.size} migrations")
+  }
 }
 
 fn main() -> u8 {

@@ -1,0 +1,156 @@
+// Workers join, leave and change capacity.
+import bisect { Capacity, Layout, Migration, Percent, Point, Region, Worker }
+
+fn rectangle(left: Int, top: Int, right: Int, bottom: Int) -> Region<2> {
+  Region { low: [left, top], high: [right, bottom] }
+}
+
+const field = rectangle(0, 0, 100, 60)
+const spots = [[10, 10], [40, 20], [10, 40], [40, 50], [60, 10], [90, 20], [60, 40], [90, 50]]
+
+// What a caller keeps between calls.
+data Job { layout: Layout<2>, points: List<Point<2>>, owners: List<Worker> }
+
+fn start(capacities: [Capacity]) -> Job {
+  points = spots.map(at => Point<2> { at })
+  layout = bisect.divide(field, points, capacities)
+  Job { owners: layout.owners(points), layout, points }
+}
+
+fn Job.change(edit self, capacities: [Capacity], tolerance: Percent = 5) -> List<Migration> {
+  @layout.change_workers(capacities, @points, edit @owners, tolerance)
+}
+
+fn move(point: Size, from: Worker, to: Worker) -> Migration { Migration { point, from, to } }
+
+test "four workers start with a quarter each" {
+  job = start([1; 4])
+  expect job.owners == [0, 0, 1, 1, 2, 2, 3, 3]
+  expect job.layout.cells().map(cell => cell.high) == [[50, 30], [50, 60], [100, 30], [100, 60]]
+}
+
+test "a joiner takes part of one cell" {
+  var job = start([1; 4])
+  cells = job.layout.cells()
+  expect job.change([1; 5], 100) == [move(1, 0, 4)]
+  expect job.layout.cell(4) == rectangle(25, 0, 50, 30) and job.layout.neighbors(4) == [0, 1, 2]
+  expect job.layout.cells()[1..4] == cells[1..]
+}
+
+test "a cut that a joiner unbalances moves" {
+  var job = start([1; 4])
+  cells = job.layout.cells()
+  expect job.change([1; 5]) == [move(1, 0, 4), move(2, 1, 0)]
+  expect job.layout.cell(4) == rectangle(25, 0, 50, 41)
+  expect job.layout.cells()[2..4] == cells[2..]
+}
+
+test "a joiner goes to the busier side, whatever the owners say" {
+  var job = start([1; 4])
+  job.points[7].weight = 2
+  job.owners[7] = each(3, 0, 99)
+  _ = job.change([1; 5], 100)
+  expect job.layout.cell(4) == rectangle(75, 30, 100, 60)
+}
+
+test "joiners spread out, and give their cells back when they leave" {
+  var job = start([1; 4])
+  cells = job.layout.cells()
+  _ = job.change([1; 8], 100)
+  expect job.owners == [0, 4, 1, 6, 2, 5, 3, 7]
+  _ = job.change([1; 4], 100)
+  expect job.layout.cells() == cells
+}
+
+test "a leaver's region goes to the other side of its cut" {
+  var job = start([1; 4])
+  expect job.change([1, 0, 1, 1]) == [move(1, 0, 2), move(2, 1, 0), move(3, 1, 3)]
+  expect job.layout.cell(0) == rectangle(0, 0, 40, 60)
+  expect job.layout.cell(1) == rectangle(0, 0, 0, 0) and job.layout.neighbors(1) == []
+  expect job.owners == [0, 2, 0, 3, 2, 2, 3, 3]
+
+  _ = job.change([0, 0, 1])
+  expect job.layout.cells().size == 3 and job.layout.cell(2) == field
+}
+
+test "a joiner takes a leaver's cell" {
+  var job = start([1; 4])
+  cell = job.layout.cell(1)
+  expect job.change([1, 0, 1, 1, 1]) == [move(2, 1, 4), move(3, 1, 4)]
+  expect job.layout.cell(4) == cell
+}
+
+test "every worker can leave at once, if another joins" {
+  var job = start([1; 4])
+  _ = job.change([0, 0, 0, 0, 1, 1])
+  expect job.layout.cells()[4..] == [rectangle(0, 0, 100, 30), rectangle(0, 30, 100, 60)]
+}
+
+test "a change of capacity alone only moves unbalanced cuts" {
+  var job = start([1; 4])
+  cells = job.layout.cells()
+  expect job.change([7; 4]) == [] and job.layout.cells() == cells
+
+  _ = job.change([3, 1, 1, 1])
+  expect job.layout.capacities == [3, 1, 1, 1]
+  expect job.layout.cell(0) == rectangle(0, 0, 61, 41) and job.owners == [0, 0, 0, 1, 0, 2, 0, 3]
+
+  settled = job.layout.cells()
+  expect job.layout.rebalance(job.points, edit job.owners) == [] and job.layout.cells() == settled
+}
+
+test "a worker that started with no capacity joins as any other does" {
+  var job = start([1, 0, 0, 1])
+  _ = job.change([1, 0, 1, 1], 100)
+  expect job.layout.cell(0) == rectangle(0, 0, 50, 30)
+  expect job.layout.cells()[2..] == [rectangle(0, 30, 50, 60), rectangle(50, 0, 100, 60)]
+}
+
+test "a refused change changes nothing" {
+  var job = start([1; 4])
+  cells = job.layout.cells()
+  expect job.change([]) fails :no_capacity
+  expect job.change([0; 4]) fails :no_capacity
+  expect job.change([Int.max_value(), 1]) fails :too_much_capacity
+
+  var seven = copy job.owners[..7]
+  expect job.layout.change_workers([1; 5], job.points, edit seven) fails :wrong_owner_count
+  expect seven == job.owners[..7]
+
+  job.points[7].at = [100, 50]
+  expect job.change([1; 5]) fails :outside_box(7)
+  job.points[7] = Point { at: [90, 50], weight: Int.max_value() }
+  expect job.change([1; 5]) fails :too_much_weight
+
+  expect job.layout.capacities == [1; 4] and job.layout.cells() == cells
+  expect job.owners == [0, 0, 1, 1, 2, 2, 3, 3]
+}
+
+test "of several problems, the capacities' comes first, and then the one a rebalance reports" {
+  var job = start([1; 4])
+  job.points.push(Point { at: [100, 50] })
+  expect job.change([]) fails :no_capacity
+  expect job.change([1; 5]) fails :wrong_owner_count
+  expect job.layout.rebalance(job.points, edit job.owners) fails :wrong_owner_count
+}
+
+test "workers that join one at a time end up with equal squares" {
+  var layout = bisect.divide(rectangle(0, 0, 1024, 1024), [], [1]), owners = List<Worker>()
+  for count in 2..=1024 {
+    _ = layout.change_workers(List.filled(count, 1), [], edit owners)
+  }
+
+  expect layout.cells().map(cell => [cell.high[0] - cell.low[0], cell.high[1] - cell.low[1]])
+    == List.filled(1024, [32, 32])
+}
+
+test "unless the caller says otherwise, the tolerance is 5 percent" {
+  excess = each(50, 51)
+  points = [(10, 1000), (40, excess), (90, 1000 - excess)].map(((x, weight)) => Point<2> {
+    at: [x, 0],
+    weight,
+  })
+
+  var layout = bisect.divide(field, [], [1, 1]), owners = layout.owners(points)
+  expect layout.change_workers([2, 2], points, edit owners).size == Int(excess == 51)
+}
