@@ -9,16 +9,6 @@ data Node { axis: Int, position: Int, below: Tree, above: Tree }
 // What one cut has to balance.
 data Task<n> { points: List<Point<n>>, axis: Int, capacity_below: Int, capacity_above: Int }
 
-fn task<n>(points: [Point<n>], axis: Int, capacities: [Capacity]) -> Task<n> {
-  half = capacities.size.ceil_div(2)
-  Task {
-    points,
-    axis,
-    capacity_below: capacities[..half].sum(),
-    capacity_above: capacities[half..].sum(),
-  }
-}
-
 fn Task.below<n>(self, position: Int) -> List<Point<n>> {
   @points.filter(point => point.at[@axis] < position)
 }
@@ -50,7 +40,7 @@ fn Task.best<n>(self, low: Int, high: Int, preferred: Int) -> Int {
 
 fn Task.is_unbalanced<n>(self, position: Int, tolerance: Int) -> Bool {
   capacity = @capacity_below + @capacity_above
-  allowed = weight_of(@points) * (100 + tolerance)
+  allowed = weight_of(@points) * (100 + i128(tolerance))
   weight_of(@below(position)) * capacity * 100 > allowed * @capacity_below
     or weight_of(@above(position)) * capacity * 100 > allowed * @capacity_above
 }
@@ -71,12 +61,18 @@ fn fresh<n>(region: Region<n>, points: [Point<n>], capacities: [Capacity], first
   if capacities.size == 1 { return :worker(first) }
   axis = List.filled_by(n, i => i).sorted_by(i => region.low[i] - region.high[i])[0]
   (low, high) = (region.low[axis], region.high[axis])
-  job = task(points, axis, capacities)
+  half = capacities.size.ceil_div(2)
+  job = Task {
+    points,
+    axis,
+    capacity_below: capacities[..half].sum(),
+    capacity_above: capacities[half..].sum(),
+  }
+
   var position = job.best(low, high, job.proportional(low, high))
   var lower = region, upper = region
   lower.high[axis] = position
   upper.low[axis] = position
-  half = capacities.size.ceil_div(2)
   below = fresh(lower, job.below(position), capacities[..half], first)
   above = fresh(upper, job.above(position), capacities[half..], first + half)
 
@@ -84,6 +80,22 @@ fn fresh<n>(region: Region<n>, points: [Point<n>], capacities: [Capacity], first
   if job.capacity_below == 0 { position = Int.min_value() }
   if job.capacity_below > 0 and job.capacity_above == 0 { position = Int.max_value() }
   :cut(Node { axis, position, below, above })
+}
+
+fn workers_in(tree: Tree) -> List<Int> {
+  match tree {
+    :worker(worker) => [worker]
+    :cut(node) => workers_in(node.below) + workers_in(node.above)
+  }
+}
+
+fn task<n>(node: Node, points: [Point<n>], capacities: [Capacity]) -> Task<n> {
+  Task {
+    points,
+    axis: node.axis,
+    capacity_below: workers_in(node.below).sum(worker => capacities[worker]),
+    capacity_above: workers_in(node.above).sum(worker => capacities[worker]),
+  }
 }
 
 fn shifted<n>(
@@ -94,17 +106,88 @@ fn shifted<n>(
   tolerance: Int,
 ) -> Tree {
   :cut(node) = tree else return tree
-  job = task(points, node.axis, capacities)
+  job = task(node, points, capacities)
   position = if job.is_unbalanced(node.position, tolerance) {
     job.best(box.low[node.axis], box.high[node.axis], node.position)
   } else {
     node.position
   }
 
-  half = capacities.size.ceil_div(2)
-  below = shifted(node.below, box, job.below(position), capacities[..half], tolerance)
-  above = shifted(node.above, box, job.above(position), capacities[half..], tolerance)
+  below = shifted(node.below, box, job.below(position), capacities, tolerance)
+  above = shifted(node.above, box, job.above(position), capacities, tolerance)
   :cut(Node { axis: node.axis, position, below, above })
+}
+
+fn active(capacities: [Capacity]) -> List<Int> {
+  List.filled_by(capacities.size, i => Int(i)).filter(worker => capacities[worker] > 0)
+}
+
+// Gives each worker's place to its heir. A place with no heir goes, and so does its cut.
+fn inherited(tree: Tree, heirs: Map<Int, Int>) -> Tree? {
+  match tree {
+    :worker(worker) => Tree.worker(try heirs.get(worker))
+    :cut(node) => {
+      below = inherited(node.below, heirs) else return inherited(node.above, heirs)
+      above = inherited(node.above, heirs) else return below
+      Tree.cut(Node { ..node, below, above })
+    }
+  }
+}
+
+fn joined<n>(
+  tree: Tree,
+  region: Region<n>,
+  points: [Point<n>],
+  capacities: [Capacity],
+  joiner: Int,
+) -> Tree {
+  match tree {
+    :worker(host) => {
+      :cut(node) = fresh(region, points, [capacities[host], capacities[joiner]], 0) else never
+      :cut(Node { ..node, below: :worker(host), above: :worker(joiner) })
+    }
+    :cut(node) => {
+      job = task(node, points, capacities)
+      (below, above) = (job.below(node.position), job.above(node.position))
+      border = node.position.clamp(region.low[node.axis], region.high[node.axis])
+      var part = copy region
+      if (workers_in(node.below).size, -job.busyness(below, job.capacity_below))
+          <= (workers_in(node.above).size, -job.busyness(above, job.capacity_above)) {
+        part.high[node.axis] = border
+        :cut(Node { ..node, below: joined(node.below, part, below, capacities, joiner) })
+      } else {
+        part.low[node.axis] = border
+        :cut(Node { ..node, above: joined(node.above, part, above, capacities, joiner) })
+      }
+    }
+  }
+}
+
+// Replaces, leaves and joins, with the joiners entering one at a time.
+fn regrouped<n>(
+  tree: Tree,
+  box: Region<n>,
+  points: [Point<n>],
+  before: [Capacity],
+  after: [Capacity],
+) -> Tree {
+  (were, are) = (active(before), active(after))
+  var joiners = are.filter(worker => not were.has(worker)), heirs = Map<Int, Int>()
+  for worker in were {
+    if are.has(worker) {
+      heirs[worker] = worker
+    } else if not joiners.is_empty() {
+      heirs[worker] = joiners.remove(0)
+    }
+  }
+
+  var next = inherited(tree, heirs) else panic("some worker is active")
+  for joiner in joiners { next = joined(next, box, points, after, joiner) }
+  next
+}
+
+fn depth(tree: Tree) -> Int {
+  if tree is :cut(node) { 1 + max(depth(node.below), depth(node.above)) } else { 0 }
 }
 
 fn owner_of<n>(tree: Tree, at: [Int; n]) -> Int {
@@ -161,13 +244,52 @@ fn expect_same<n>(layout: Layout<n>, model: Tree, box: Region<n>) {
   }
 }
 
+// Checks what a change of workers must leave alone, without the model's help.
+fn expect_no_needless_moves<n>(
+  layout: Layout<n>,
+  next: [Capacity],
+  points: [Point<n>],
+  tolerance: Int,
+) {
+  var unmoved = copy layout, unchanged = copy layout, rebalanced = copy layout
+  var owners = layout.owners(points)
+  _ = unmoved.change_workers(next, points, edit owners, Int.max_value())
+  _ = unchanged.change_workers(layout.capacities, points, edit owners, tolerance)
+  _ = rebalanced.rebalance(points, edit owners, tolerance)
+
+  staying = active(layout.capacities).filter(worker => active(next).has(worker))
+  for at in positions_in(layout.box) {
+    (from, to) = (layout.owner(at) else never, unmoved.owner(at) else never)
+    expect from == to or not (staying.has(from) and staying.has(to))
+    expect unchanged.owner(at) == rebalanced.owner(at)
+  }
+}
+
 fn scattered<n>(box: Region<n>, edit rng: random.Rng) -> Point<n> {
   var at = box.low
   for axis in 0..n { at[axis] += rng.below(box.high[axis] - box.low[axis]) }
   Point { at, weight: rng.below(if rng.below(8) == 0 { 50 } else { 4 }) }
 }
 
-// Divides a random box, and then rebalances it as points move, arrive and leave.
+// Returns the same capacities, or a few changes to them, or a whole new list.
+fn altered(capacities: [Capacity], edit rng: random.Rng) -> List<Capacity> {
+  var next = copy capacities
+  if rng.below(4) == 0 { next = List.filled_by(1 + rng.below(17), _ => rng.below(4)) }
+  for _ in 0..rng.below(4) {
+    match rng.below(4) {
+      0 => next.push(rng.below(5))
+      1 => next.truncate(max(next.size - 1, 1))
+      2 => next[rng.below(next.size)] = 0
+      else => next[rng.below(next.size)] = rng.below(5)
+    }
+  }
+
+  if next.sum() == 0 { next[rng.below(next.size)] = 1 }
+  next
+}
+
+// Divides a random box, and then rebalances it as points move, arrive and leave. After three rounds
+// of that, the workers come and go too.
 fn follow_model<n>(longest_side: Int, edit rng: random.Rng) {
   var box = Region<n> { low: [0; n], high: [0; n] }
   for axis in 0..n {
@@ -179,10 +301,10 @@ fn follow_model<n>(longest_side: Int, edit rng: random.Rng) {
   capacities[rng.below(capacities.size)] += 1
   var points = List.filled_by(rng.below(30), _ => scattered(box, edit rng))
   var layout = bisect.divide(box, points, capacities), model = fresh(box, points, capacities, 0)
-  var owners = layout.owners(points)
+  var owners = layout.owners(points), longest_list = capacities.size
   expect_same(layout, model, box)
 
-  for _ in 0..3 {
+  for round in 0..10 {
     expect owners == points.map(point => owner_of(model, point.at))
     for edit point in points {
       if rng.below(3) == 0 { point = scattered(box, edit rng) }
@@ -197,14 +319,34 @@ fn follow_model<n>(longest_side: Int, edit rng: random.Rng) {
       owners.push(owner_of(model, point.at))
     }
 
-    tolerance = [0, 5, 25, 150][rng.below(4)]
+    var tolerance = [0, 5, 25, 150][rng.below(4)]
+    is_change = round >= 3 and rng.below(4) > 0
+    if is_change {
+      next = altered(capacities, edit rng)
+      expect_no_needless_moves(layout, next, points, tolerance)
+      model = regrouped(model, box, points, capacities, next)
+      capacities = next
+      longest_list = max(longest_list, capacities.size)
+      expect 1 << depth(model) < 2 * longest_list
+
+      // A rebalance could hide a joiner's cut that was in the wrong position.
+      if rng.below(3) == 0 { tolerance = Int.max_value() }
+    }
+
     model = shifted(model, box, points, capacities, tolerance)
     expected = List.filled_by(points.size, point => {
       Migration { point, from: owners[point], to: owner_of(model, points[point].at) }
     })
 
-    expect layout.rebalance(points, edit owners, tolerance)
-      == expected.filter(move => move.from != move.to)
+    migrations = if is_change {
+      layout.change_workers(capacities, points, edit owners, tolerance)
+    } else {
+      layout.rebalance(points, edit owners, tolerance)
+    }
+
+    expect migrations == expected.filter(move => move.from != move.to)
+    expect layout.capacities == capacities and layout.cells().size == capacities.size
+    expect layout.owners(points) == owners and layout.reassign(points, edit owners) == []
     expect_same(layout, model, box)
 
     // Cuts don't dither, and nobody is given work that they have no capacity for.
