@@ -285,3 +285,13 @@ test "a small worker can stay idle while the large one is within the tolerance" 
 test "a cell can be empty though the box has a position for each worker" {
   expect divide(rectangle(0, 0, 3, 3), [], [1; 9]).cells().count(cell => cell.is_empty()) == 1
 }
+
+test "past changes leave nothing behind in a layout" {
+  var layout = divide(field, [], [1; 100]), owners = List<Worker>()
+  for round in 0..50 {
+    crowd: List<Capacity> = List.filled_by(40, worker => (worker + round) % 3)
+    _ = layout.change_workers(crowd, [], edit owners)
+    _ = layout.change_workers([1, 0, 1], [], edit owners)
+    expect layout.forks.size == 1 and layout.members.size == 2 and layout.places.size == 3
+  }
+}

@@ -8,6 +8,7 @@ const everywhere = Region<2> { low: [Int.min_value(); 2], high: [Int.max_value()
 test "the largest weights and capacities give the same cells as small ones" (
   spots: List<([Int; 2], [Int; 2], u8)>,
   others: List<u8>,
+  newcomers: List<u8>,
   tolerance: Percent,
 ) {
   inside = spots.filter(((from, to, _)) => everywhere.contains(from) and everywhere.contains(to))
@@ -32,6 +33,12 @@ test "the largest weights and capacities give the same cells as small ones" (
   var small_owners = small.owners(before), large_owners = large.owners(heavy_before)
   expect large.rebalance(heavy_after, edit large_owners, tolerance)
     == small.rebalance(after, edit small_owners, tolerance)
+  expect large.cells() == small.cells()
+
+  next = newcomers.map(capacity => Capacity(capacity)) + [1]
+  heavy_next = next.map(capacity => Capacity(capacity * (Int.max_value() / next.sum())))
+  expect large.change_workers(heavy_next, heavy_before, edit large_owners, tolerance)
+    == small.change_workers(next, before, edit small_owners, tolerance)
   expect large.cells() == small.cells()
 }
 
@@ -113,4 +120,16 @@ fn crowd(count: Size, heaviest: Weight, edit rng: random.Rng) -> List<Point<2>> 
     at = [rng.below(spread) * count + index, rng.below(spread) * count + index]
     Point { at, weight: 1 + rng.below(heaviest) }
   })
+}
+
+test "one worker joining 64 moves about a twentieth of the points" {
+  var rng = random.new(1)
+  box = Region<2> { low: [0, 0], high: [1_000_000, 1_000_000] }
+  points =
+    List.filled_by(10_000, _ => Point<2> { at: [rng.below(1_000_000), rng.below(1_000_000)] })
+  var layout = bisect.divide(box, points, [1; 64]), owners = layout.owners(points)
+  expect layout.change_workers([1; 65], points, edit owners).size <= points.size * 6 / 100
+
+  // The joiner has more than four fifths of its share.
+  expect owners.count(owner => owner == 64) > points.size / 65 * 4 / 5
 }

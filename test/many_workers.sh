@@ -1,0 +1,16 @@
+#!/bin/sh
+# Has 100,000 workers join and leave at once, among a million points. A change takes one to four
+# times as long as dividing, and would take thousands of times as long if each joiner or leaver cost
+# a pass over the points or the tree. The limit lies between those, to allow for a busy machine.
+set -eu
+work=$(mktemp -d)
+trap 'rm -rf "$work"' EXIT
+
+stet build bench/main.stet -o "$work/bench"
+"$work/bench" 1000000 100000 > "$work/times.txt"
+cat "$work/times.txt"
+awk -F': ' '
+  $1 == "divide" { limit = 30 * $2 + 1000 }
+  / ms$/ && $2 + 0 > limit { print $1 " took too long"; exit 1 }
+' "$work/times.txt"
+grep -q "^they join again: " "$work/times.txt"
