@@ -58,13 +58,16 @@ pub type Layout<n> {
   pub readonly capacities: List<Capacity>,
   forks: List<Fork<n>>,
 
+  // This is log2 of the length of the longest list of capacities so far, rounded up.
+  levels: tree.Levels,
+
   // Who has each of the tree's places, and which place each worker has.
   members: List<Member>,
   places: List<Size?>,
 } where members.size == forks.size + 1 and places.size == capacities.size
   claim every axis in 0..n { @box.low[axis] < @box.high[axis] }
   claim 0 < @capacities.sum() <= max_int
-  claim tree.is_tree(@forks)
+  claim tree.fits(@forks, @levels)
   claim tree.shuts_out_idle(@forks, @members.map(member => member.capacity))
   claim roster.is_roster(@members, @capacities)
   claim roster.are_places(@places, @members)
@@ -100,7 +103,7 @@ pub fn divide<n>(box: Region<n>, points: [Point<n>], capacities: [Capacity]) -> 
   forks = tree.build(box, edit scratch, capacities)
   members = roster.in_order(capacities)
   places = roster.places(members, capacities)
-  Layout { box, capacities, forks, members, places }
+  Layout { box, capacities, forks, levels: tree.levels_for(capacities.size), members, places }
 }
 
 // Returns a worker's cell, which may be empty.
@@ -118,7 +121,7 @@ pub fn Layout.cell<n>(self, worker: Worker) -> Region<n> {
   claim result == @part_of(worker)
 
   place = @places[worker] else return Region { low: @box.low, high: @box.low }
-  tree.cell(@forks, @box, place)
+  tree.cell(@forks, @levels, @box, place)
 }
 
 // Returns every worker's cell.
@@ -156,7 +159,7 @@ pub fn Layout.neighbors<n>(self, worker: Worker, contact: Contact = :face) -> Li
   claim tree.is_rising(result)
 
   var found = List<Size>()
-  tree.add_touching(@forks, @box, 0, @cell(worker), contact, edit found)
+  tree.add_touching(@forks, @levels, @box, 0, @cell(worker), contact, edit found)
   var others = found.map(place => @members[place].worker)
   others.retain(other => other != worker)
   others.sort()
@@ -228,7 +231,7 @@ pub fn Layout.rebalance<n>(
   if owners.size != points.size { fail :wrong_owner_count }
   check_points(@box, points)
   var scratch = copy points
-  tree.shift(edit @forks, edit scratch, @members.map(member => member.capacity), tolerance)
+  tree.shift(edit @forks, @levels, edit scratch, @members.map(member => member.capacity), tolerance)
   proof tree.shifting_settles(old @forks, @forks, points, by_place, tolerance)
   @migrate(points, edit owners)
 }
@@ -278,12 +281,13 @@ fn Layout.regrouped<n>(self, capacities: [Capacity], points: [Point<n>]) -> Layo
   proved require 0 < capacities.sum() <= max_int and weights.are_in_range(points)
 
   (placed, joiners) = roster.replace_leavers(@members, @capacities, capacities)
-  kept = reshape.leave(@forks, placed)
+  kept = reshape.leave(@forks, @levels, placed)
   hosts = placed.filter(member => member.capacity > 0)
+  levels = max(@levels, tree.levels_for(capacities.size))
   var scratch = copy points
-  reshape.Team { forks, members } = reshape.join(kept, hosts, joiners, @box, edit scratch)
+  reshape.Team { forks, members } = reshape.join(kept, levels, hosts, joiners, @box, edit scratch)
   places = roster.places(members, capacities)
-  Layout { box: @box, capacities, forks, members, places }
+  Layout { box: @box, capacities, forks, levels, members, places }
 }
 
 // Brings the owners up to date and returns the changes, as rebalance does, but moves no cut. After

@@ -29,6 +29,7 @@ pub fn use_everything<n>(box: Region<n>, points: [Point<n>], capacities: [Capaci
   var owners = layout.owners(points)
   _ = layout.rebalance(points, edit owners)
   _ = layout.reassign(points, edit owners)
+  _ = layout.change_workers(capacities, points, edit owners)
   _ = rebalancing_again_changes_nothing(edit layout, points, edit owners, 5)
 
   // Any arguments will do, since a lemma is proved for all of them.

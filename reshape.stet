@@ -2,7 +2,7 @@
 import ./balance { Capacity, Shares }
 import ./roster { Member }
 import ./space { Point, Region, Weight }
-import ./tree { Fork }
+import ./tree { Fork, Levels }
 import ./weights { max_int }
 
 // A tree, and who has each of its places.
@@ -13,19 +13,21 @@ data Side { workers: Size, capacity: Capacity, weight: Weight }
 
 // Returns the tree of just the members that have some capacity. A cut with none of them on one side
 // goes, and its other side takes over the region.
-pub fn leave<n>(forks: [Fork<n>], members: [Member]) -> List<Fork<n>> {
+pub fn leave<n>(forks: [Fork<n>], levels: Levels, members: [Member]) -> List<Fork<n>> {
   require members.size == forks.size + 1
-  proved require tree.is_tree(forks)
-
-  // allow(deep-input): a tree has fewer than 64 levels.
-  decreases forks.size
+  proved require tree.fits(forks, levels)
+  decreases levels
 
   if forks.is_empty() { return [] }
   Fork { cut, middle } = forks[0]
   (lower, upper) = (members[..middle], members[middle..])
-  if lower.all(member => member.capacity == 0) { return leave(forks[middle..], upper) }
-  if upper.all(member => member.capacity == 0) { return leave(forks[1..middle], lower) }
-  tree.forked(cut, leave(forks[1..middle], lower), leave(forks[middle..], upper))
+  if lower.all(member => member.capacity == 0) { return leave(forks[middle..], levels - 1, upper) }
+  if upper.all(member => member.capacity == 0) { return leave(forks[1..middle], levels - 1, lower) }
+  tree.forked(
+    cut,
+    leave(forks[1..middle], levels - 1, lower),
+    leave(forks[middle..], levels - 1, upper),
+  )
 }
 
 // Returns the team once each joiner in turn has found a host, and taken part of its cell. It
@@ -36,23 +38,29 @@ pub fn leave<n>(forks: [Fork<n>], members: [Member]) -> List<Fork<n>> {
 // level.
 pub fn join<n>(
   forks: [Fork<n>],
+  levels: Levels,
   members: [Member],
   joiners: [Member],
   region: Region<n>,
   edit points: [Point<n>],
 ) -> Team<n> {
   require n > 0, members.size == forks.size + 1
-  proved require tree.is_tree(forks) and weights.are_in_range(points)
+  proved require tree.fits(forks, levels) and weights.are_in_range(points)
   proved require roster.total(members) + roster.total(joiners) <= max_int
-
-  // allow(deep-input): a tree has fewer than 64 levels, and each takes at most two calls.
-  decreases (joiners.size, forks.size)
+  decreases 2 * levels + Int(forks.size == 0)
 
   if joiners.is_empty() { return Team { forks, members } }
   if forks.is_empty() {
     (host, joiner) = (members[0], joiners[0])
     fresh = tree.fresh_cut(region, points, Shares { below: host.capacity, above: joiner.capacity })
-    return join([Fork { cut: fresh, middle: 1 }], [host, joiner], joiners[1..], region, edit points)
+    return join(
+      [Fork { cut: fresh, middle: 1 }],
+      levels,
+      [host, joiner],
+      joiners[1..],
+      region,
+      edit points,
+    )
   }
 
   Fork { cut, middle } = forks[0]
@@ -61,8 +69,8 @@ pub fn join<n>(
   count = tree.partition(edit points, cut)
   sides = (side(lower, points[..count]), side(upper, points[count..]))
   (to_lower, to_upper) = pick_sides(joiners, sides)
-  team_below = join(forks[1..middle], lower, to_lower, below, edit points[..count])
-  team_above = join(forks[middle..], upper, to_upper, above, edit points[count..])
+  team_below = join(forks[1..middle], levels - 1, lower, to_lower, below, edit points[..count])
+  team_above = join(forks[middle..], levels - 1, upper, to_upper, above, edit points[count..])
   Team {
     forks: tree.forked(cut, team_below.forks, team_above.forks),
     members: team_below.members + team_above.members,

@@ -7,7 +7,7 @@ fn fork(position: Int, middle: Size) -> Fork<1> {
 const quarters = [fork(50, 2), fork(25, 1), fork(75, 1)]
 
 fn remaining(capacities: [Capacity]) -> List<Fork<1>> {
-  leave(quarters, roster.in_order(capacities))
+  leave(quarters, 2, roster.in_order(capacities))
 }
 
 test remaining {
@@ -34,7 +34,7 @@ test "with as many workers on each side, it takes the busier one, and then the o
 test "an earlier joiner counts, and can be a host" {
   everyone = roster.in_order([1, 3, 1, 1])
   var points: List<Point<1>> = []
-  team = join([], everyone[..1], everyone[1..], Region<1> { low: [0], high: [80] }, edit points)
+  team = join([], 2, everyone[..1], everyone[1..], Region<1> { low: [0], high: [80] }, edit points)
   expect team.forks == [fork(20, 2), fork(10, 1), fork(65, 1)]
   expect team.members.map(member => member.worker) == [0, 2, 1, 3]
 }

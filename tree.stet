@@ -11,6 +11,18 @@ import ./weights { max_int, min_int }
 // forks[1..middle] and places[..middle], and the side above has the rest of each.
 pub data Fork<n> { cut: Cut<n>, middle: Size }
 
+// A limit on how many cuts deep a tree is. Each walk counts it down, which is how a release knows
+// that the walk fits on the stack.
+pub type Levels = Int where 0 <= it <= 64
+
+// Returns log2 of a number of workers, rounded up.
+pub fn levels_for(count: Size) -> Levels {
+  require count > 0
+  claim count <= 1 << result < 2 * count
+
+  u64(count - 1).bit_width()
+}
+
 // Makes fresh cuts that divide a region and its points. It reorders the points.
 pub fn build<n>(
   region: Region<n>,
@@ -20,6 +32,10 @@ pub fn build<n>(
   require n > 0, capacities.size > 0
   proved require weights.are_in_range(points) and capacities.sum() <= max_int
   claim is_tree(result)
+  claim every levels: Levels {
+    if capacities.size <= 1 << levels { depth(result) <= levels }
+  }
+
   claim are_fresh(result, region, old points, capacities)
   claim shuts_out_idle(result, capacities)
 
@@ -79,7 +95,9 @@ pub fn forked<n>(cut: Cut<n>, below: [Fork<n>], above: [Fork<n>]) -> List<Fork<n
   spec middle = below.size + 1
   claim result.size == middle + above.size and result[0].cut == cut and result[0].middle == middle
   claim result[1..middle] == below and result[middle..] == above
-  claim if is_tree(below) and is_tree(above) { is_tree(result) }
+  claim if is_tree(below) and is_tree(above) {
+    is_tree(result) and depth(result) == 1 + max(depth(below), depth(above))
+  }
 
   [Fork { cut, middle: below.size + 1 }] + below + above
 }
@@ -90,19 +108,18 @@ pub fn forked<n>(cut: Cut<n>, below: [Fork<n>], above: [Fork<n>]) -> List<Fork<n
 // A cut that another has passed stays where it is, outside its region, until it's unbalanced too.
 pub fn shift<n>(
   edit forks: [Fork<n>],
+  levels: Levels,
   edit points: [Point<n>],
   capacities: [Capacity],
   tolerance: Percent,
 ) {
   require capacities.size == forks.size + 1
   proved require weights.are_in_range(points) and capacities.sum() <= max_int
-  proved require is_tree(forks)
-  claim is_tree(forks)
+  proved require fits(forks, levels)
+  claim fits(forks, levels)
   claim are_shifted(old forks, forks, old points, capacities, tolerance)
   claim if shuts_out_idle(old forks, capacities) { shuts_out_idle(forks, capacities) }
-
-  // allow(deep-input): a tree has fewer than 64 levels.
-  decreases forks.size
+  decreases levels
 
   if forks.is_empty() { return }
   middle = forks[0].middle
@@ -116,8 +133,8 @@ pub fn shift<n>(
   count = partition(edit points, forks[0].cut)
   (lower, upper) = (capacities[..middle], capacities[middle..])
   spec parted = points
-  shift(edit forks[1..middle], edit points[..count], lower, tolerance)
-  shift(edit forks[middle..], edit points[count..], upper, tolerance)
+  shift(edit forks[1..middle], levels - 1, edit points[..count], lower, tolerance)
+  shift(edit forks[middle..], levels - 1, edit points[count..], upper, tolerance)
 
   spec was = old forks
   spec below = points_below(old points, forks[0].cut)
@@ -163,12 +180,10 @@ pub fn place_at<n>(forks: [Fork<n>], at: [Int; n]) -> Size {
 }
 
 // Returns a place's part of the region.
-pub fn cell<n>(forks: [Fork<n>], region: Region<n>, place: Size) -> Region<n> {
+pub fn cell<n>(forks: [Fork<n>], levels: Levels, region: Region<n>, place: Size) -> Region<n> {
   require place <= forks.size
-  proved require is_tree(forks)
-
-  // allow(deep-input): a tree has fewer than 64 levels.
-  decreases forks.size
+  proved require fits(forks, levels)
+  decreases levels
   claim every at: [Int; n] {
     result.contains(at) == (region.contains(at) and falls_to(forks, at) == place)
   }
@@ -184,15 +199,16 @@ pub fn cell<n>(forks: [Fork<n>], region: Region<n>, place: Size) -> Region<n> {
   middle = forks[0].middle
   (below, above) = space.split(region, forks[0].cut)
   if place < middle {
-    cell(forks[1..middle], below, place)
+    cell(forks[1..middle], levels - 1, below, place)
   } else {
-    cell(forks[middle..], above, place - middle)
+    cell(forks[middle..], levels - 1, above, place - middle)
   }
 }
 
 // Adds the places whose parts of the region touch the target, in order, numbering them from first.
 pub fn add_touching<n>(
   forks: [Fork<n>],
+  levels: Levels,
   region: Region<n>,
   first: Size,
   target: Region<n>,
@@ -200,15 +216,13 @@ pub fn add_touching<n>(
   edit found: List<Size>,
 ) {
   require first + forks.size <= Size.max_items()
-  proved require is_tree(forks)
-
-  // allow(deep-input): a tree has fewer than 64 levels.
-  decreases forks.size
+  proved require fits(forks, levels)
+  decreases levels
   claim every place: Size {
     found.has(place)
       == ((old found).has(place)
         or (first <= place <= first + forks.size
-          and space.touches(cell(forks, region, place - first), target, contact)))
+          and space.touches(cell(forks, levels, region, place - first), target, contact)))
   }
 
   claim if is_rising(old found) and (every place in old found { place < first }) {
@@ -219,8 +233,8 @@ pub fn add_touching<n>(
   if forks.is_empty() { return found.push(first) }
   middle = forks[0].middle
   (below, above) = space.split(region, forks[0].cut)
-  add_touching(forks[1..middle], below, first, target, contact, edit found)
-  add_touching(forks[middle..], above, first + middle, target, contact, edit found)
+  add_touching(forks[1..middle], levels - 1, below, first, target, contact, edit found)
+  add_touching(forks[middle..], levels - 1, above, first + middle, target, contact, edit found)
 }
 
 fn shares_at(capacities: [Capacity], middle: Size) -> Shares {
@@ -269,6 +283,20 @@ pub spec fn is_tree<n>(forks: [Fork<n>]) -> Bool {
   if forks.size == 0 { return true }
   middle = forks[0].middle
   1 <= middle <= forks.size and is_tree(forks[1..middle]) and is_tree(forks[middle..])
+}
+
+// The most cuts that lie between the root and a place.
+pub spec fn depth<n>(forks: [Fork<n>]) -> Int {
+  require is_tree(forks)
+  claim result >= 0
+
+  if forks.size == 0 { return 0 }
+  middle = forks[0].middle
+  1 + max(depth(forks[1..middle]), depth(forks[middle..]))
+}
+
+pub spec fn fits<n>(forks: [Fork<n>], levels: Int) -> Bool {
+  is_tree(forks) and depth(forks) <= levels
 }
 
 // Every place's part of the region.
