@@ -68,7 +68,7 @@ pub type Layout<n> {
   claim every axis in 0..n { @box.low[axis] < @box.high[axis] }
   claim 0 < @capacities.sum() <= max_int
   claim tree.fits(@forks, @levels)
-  claim tree.shuts_out_idle(@forks, @members.map(member => member.capacity))
+  claim tree.shuts_out_idle(@forks, roster.capacities_of(@members))
   claim roster.is_roster(@members, @capacities)
   claim roster.are_places(@places, @members)
 
@@ -95,6 +95,8 @@ pub fn divide<n>(box: Region<n>, points: [Point<n>], capacities: [Capacity]) -> 
   claim if succeeds {
     every place, member in result.members { member.worker == place }
   }
+
+  claim if succeeds { result.levels == tree.levels_for(capacities.size) }
 
   if box.is_empty() { fail :empty_box }
   check_capacities(capacities)
@@ -140,8 +142,14 @@ pub fn Layout.cells<n>(self) -> List<Region<n>> {
   claim every cell in result { space.is_part_of(cell, @box) }
   claim result.sum(cell => space.volume(cell, n)) == space.volume(@box, n)
 
+  cells = List.filled_by(@capacities.size, worker => @cell(worker))
   proof tree.parts_add_up(@forks, @box)
-  List.filled_by(@capacities.size, worker => @cell(worker))
+  proof roster.sums_agree(
+    @members,
+    tree.parts(@forks, @box).map(part => space.volume(part, n)),
+    cells.map(cell => space.volume(cell, n)),
+  )
+  cells
 }
 
 // Returns the other workers whose cells touch this one's, in order.
@@ -160,10 +168,7 @@ pub fn Layout.neighbors<n>(self, worker: Worker, contact: Contact = :face) -> Li
 
   var found = List<Size>()
   tree.add_touching(@forks, @levels, @box, 0, @cell(worker), contact, edit found)
-  var others = found.map(place => @members[place].worker)
-  others.retain(other => other != worker)
-  others.sort()
-  others
+  roster.others_at(@members, found, worker)
 }
 
 // Returns the worker whose cell has this position, or none if it's outside the box.
@@ -175,7 +180,7 @@ pub fn Layout.owner<n>(self, at: [Int; n]) -> Worker? {
   // A worker with no capacity owns nothing, so no call gives it a point.
   claim if result is some(worker) { @capacities[worker] > 0 }
 
-  proof tree.falls_to_a_capacity(@forks, @members.map(member => member.capacity), at)
+  proof tree.falls_to_a_capacity(@forks, roster.capacities_of(@members), at)
   if @box.contains(at) { @members[tree.place_at(@forks, at)].worker } else { none }
 }
 
@@ -207,7 +212,7 @@ pub fn Layout.rebalance<n>(
     @are_owners(owners, points) and are_the_changes(result, old owners, owners)
   }
 
-  spec by_place = (old @members).map(member => member.capacity)
+  spec by_place = roster.capacities_of(old @members)
   claim if succeeds {
     tree.are_shifted(old @forks, @forks, points, by_place, tolerance)
   }
@@ -226,11 +231,12 @@ pub fn Layout.rebalance<n>(
 
   claim if fails { self == old self and owners == old owners }
   claim @box == old @box and @capacities == old @capacities
-  claim @members == old @members
+  claim @members == old @members and @levels == old @levels
 
   if owners.size != points.size { fail :wrong_owner_count }
   check_points(@box, points)
   var scratch = copy points
+  proof roster.roster_adds_up(@members, @capacities)
   tree.shift(edit @forks, @levels, edit scratch, @members.map(member => member.capacity), tolerance)
   proof tree.shifting_settles(old @forks, @forks, points, by_place, tolerance)
   @migrate(points, edit owners)
@@ -269,6 +275,19 @@ pub fn Layout.change_workers<n>(
   claim if fails { self == old self and owners == old owners }
   claim @box == old @box
 
+  // Once the workers have changed, the cuts move just as they do in a rebalance.
+  claim if succeeds {
+    staffed = (old self).regrouped(capacities, points)
+    by_place = roster.capacities_of(@members)
+    @members == staffed.members
+      and tree.are_shifted(staffed.forks, @forks, points, by_place, tolerance)
+      and tree.are_settled(@forks, points, by_place, tolerance)
+  }
+
+  claim if succeeds {
+    @levels == max(old @levels, tree.levels_for(capacities.size))
+  }
+
   check_capacities(capacities)
   if owners.size != points.size { fail :wrong_owner_count }
   check_points(@box, points)
@@ -279,13 +298,31 @@ pub fn Layout.change_workers<n>(
 // Returns the layout once the leavers have gone and the joiners have entered, with no cut moved.
 fn Layout.regrouped<n>(self, capacities: [Capacity], points: [Point<n>]) -> Layout<n> {
   proved require 0 < capacities.sum() <= max_int and weights.are_in_range(points)
+  claim result.box == @box and result.capacities == capacities
+  claim result.levels == max(@levels, tree.levels_for(capacities.size))
+
+  // A worker that stays active only loses a position to a joiner.
+  claim every at: [Int; n] {
+    if @owner(at) is some(from)
+        and result.owner(at) is some(to)
+        and roster.stays(from, @capacities, capacities) {
+      to == from or roster.joins(to, @capacities, capacities)
+    }
+  }
 
   (placed, joiners) = roster.replace_leavers(@members, @capacities, capacities)
   kept = reshape.leave(@forks, @levels, placed)
   hosts = placed.filter(member => member.capacity > 0)
+  prove hosts == roster.active(placed)
   levels = max(@levels, tree.levels_for(capacities.size))
   var scratch = copy points
+  proof roster.roster_adds_up(hosts + joiners, capacities)
   reshape.Team { forks, members } = reshape.join(kept, levels, hosts, joiners, @box, edit scratch)
+  proof roster.roster_in_any_order(members, hosts + joiners, capacities)
+  prove tree.is_tree(forks)
+  prove every member in hosts + joiners { member.capacity > 0 }
+  proof permutation_all(members, hosts + joiners, member => member.capacity > 0)
+  proof tree.none_to_shut_out(forks, roster.capacities_of(members))
   places = roster.places(members, capacities)
   Layout { box: @box, capacities, forks, levels, members, places }
 }

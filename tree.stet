@@ -45,10 +45,10 @@ pub fn build<n>(
   if capacities.size == 1 { return [] }
 
   middle = (capacities.size + 1) / 2
-  cut = fresh_cut(region, points, shares_at(capacities, middle))
+  (lower, upper) = (capacities[..middle], capacities[middle..])
+  cut = fresh_cut(region, points, shares_of(lower, upper))
   (below, above) = space.split(region, cut)
   count = partition(edit points, cut)
-  (lower, upper) = (capacities[..middle], capacities[middle..])
   spec parted = points
   forks_below = build(below, edit points[..count], lower)
   forks_above = build(above, edit points[count..], upper)
@@ -99,6 +99,13 @@ pub fn forked<n>(cut: Cut<n>, below: [Fork<n>], above: [Fork<n>]) -> List<Fork<n
     is_tree(result) and depth(result) == 1 + max(depth(below), depth(above))
   }
 
+  claim if is_tree(below) and is_tree(above) {
+    every at: [Int; n] {
+      falls_to(result, at)
+        == if cut.has_below(at) { falls_to(below, at) } else { middle + falls_to(above, at) }
+    }
+  }
+
   [Fork { cut, middle: below.size + 1 }] + below + above
 }
 
@@ -123,7 +130,8 @@ pub fn shift<n>(
 
   if forks.is_empty() { return }
   middle = forks[0].middle
-  shares = shares_at(capacities, middle)
+  (lower, upper) = (capacities[..middle], capacities[middle..])
+  shares = shares_of(lower, upper)
   cut = forks[0].cut
   proof balance.far_cut_is_exact(points, cut, shares, tolerance)
   if not balance.is_balanced(points, cut, shares, tolerance) {
@@ -131,12 +139,17 @@ pub fn shift<n>(
   }
 
   count = partition(edit points, forks[0].cut)
-  (lower, upper) = (capacities[..middle], capacities[middle..])
   spec parted = points
+  spec was = old forks
+  spec root = forks[0]
+  prove is_shifted(cut, root.cut, old points, lower.sum(), upper.sum(), tolerance)
+  prove forks[1..middle] == was[1..middle]
   shift(edit forks[1..middle], levels - 1, edit points[..count], lower, tolerance)
+  spec shifted = forks[1..middle]
+  prove forks[middle..] == was[middle..]
   shift(edit forks[middle..], levels - 1, edit points[count..], upper, tolerance)
 
-  spec was = old forks
+  prove forks[0] == root and forks[1..middle] == shifted
   spec below = points_below(old points, forks[0].cut)
   spec above = points_above(old points, forks[0].cut)
   proof shifted_in_any_order(
@@ -237,11 +250,10 @@ pub fn add_touching<n>(
   add_touching(forks[middle..], levels - 1, above, first + middle, target, contact, edit found)
 }
 
-fn shares_at(capacities: [Capacity], middle: Size) -> Shares {
-  require middle <= capacities.size
-  proved require capacities.sum() <= max_int
+fn shares_of(lower: [Capacity], upper: [Capacity]) -> Shares {
+  proved require lower.sum() <= max_int and upper.sum() <= max_int
 
-  Shares { below: capacities[..middle].sum(), above: capacities[middle..].sum() }
+  Shares { below: lower.sum(), above: upper.sum() }
 }
 
 // Moves the points that are below a cut to the front, and returns how many there are. It swaps

@@ -11,6 +11,18 @@ pub proof fn falls_to_a_capacity<n>(forks: [Fork<n>], capacities: [Capacity], at
   if upper.sum() > 0 { falls_to_a_capacity(forks[middle..], upper, at) }
 }
 
+pub proof fn none_to_shut_out<n>(forks: [Fork<n>], capacities: [Capacity]) {
+  require is_tree(forks),
+    capacities.size == forks.size + 1,
+    every capacity in capacities { capacity > 0 }
+  claim shuts_out_idle(forks, capacities) and capacities.sum() > 0
+
+  if forks.size == 0 { return }
+  middle = forks[0].middle
+  none_to_shut_out(forks[1..middle], capacities[..middle])
+  none_to_shut_out(forks[middle..], capacities[middle..])
+}
+
 pub proof fn parts_add_up<n>(forks: [Fork<n>], region: Region<n>) {
   require is_tree(forks), space.is_part_of(region, region)
   claim parts(forks, region).sum(part => space.volume(part, n)) == space.volume(region, n)
@@ -76,13 +88,13 @@ proof fn sides_of_parted<n>(points: [Point<n>], cut: Cut<n>, count: Int) {
   claim points_above(points, cut) == points[count..]
 }
 
-proof fn sides_in_any_order<n>(a: [Point<n>], b: [Point<n>], cut: Cut<n>) {
+pub proof fn sides_in_any_order<n>(a: [Point<n>], b: [Point<n>], cut: Cut<n>) {
   require is_permutation(a, b)
   claim is_permutation(points_below(a, cut), points_below(b, cut))
   claim is_permutation(points_above(a, cut), points_above(b, cut))
 }
 
-proof fn weights_in_any_order<n>(a: [Point<n>], b: [Point<n>], axis: Int) {
+pub proof fn weights_in_any_order<n>(a: [Point<n>], b: [Point<n>], axis: Int) {
   require is_permutation(a, b), 0 <= axis < n
   claim weights.total_weight(a) == weights.total_weight(b)
   claim every position: Int {
