@@ -6,6 +6,8 @@ pub module
 // Valid input never ends the caller's program, so every sum and index has to be proved.
 must not panic
 
+part proofs/bisect
+
 import ./balance
 import ./reshape
 import ./roster { Member }
@@ -96,7 +98,7 @@ pub fn divide<n>(box: Region<n>, points: [Point<n>], capacities: [Capacity]) -> 
     every place, member in result.members { member.worker == place }
   }
 
-  claim if succeeds { result.levels == tree.levels_for(capacities.size) }
+  claim if succeeds { result.levels == tree.log2_up(capacities.size) }
 
   if box.is_empty() { fail :empty_box }
   check_capacities(capacities)
@@ -213,9 +215,7 @@ pub fn Layout.rebalance<n>(
   }
 
   spec by_place = roster.capacities_of(old @members)
-  claim if succeeds {
-    tree.are_shifted(old @forks, @forks, points, by_place, tolerance)
-  }
+  claim if succeeds { @is_rebalanced(old self, points, tolerance) }
 
   // Cuts don't dither: once they've been rebalanced, the same points won't move them again.
   claim if succeeds { tree.are_settled(@forks, points, by_place, tolerance) }
@@ -231,7 +231,6 @@ pub fn Layout.rebalance<n>(
 
   claim if fails { self == old self and owners == old owners }
   claim @box == old @box and @capacities == old @capacities
-  claim @members == old @members and @levels == old @levels
 
   if owners.size != points.size { fail :wrong_owner_count }
   check_points(@box, points)
@@ -277,37 +276,43 @@ pub fn Layout.change_workers<n>(
 
   // Once the workers have changed, the cuts move just as they do in a rebalance.
   claim if succeeds {
-    staffed = (old self).regrouped(capacities, points)
-    by_place = roster.capacities_of(@members)
-    @members == staffed.members
-      and tree.are_shifted(staffed.forks, @forks, points, by_place, tolerance)
-      and tree.are_settled(@forks, points, by_place, tolerance)
+    any between: Layout<n> {
+      between.is_regrouped(old self, capacities, points)
+        and @is_rebalanced(between, points, tolerance)
+    }
   }
 
   claim if succeeds {
-    @levels == max(old @levels, tree.levels_for(capacities.size))
+    tree.are_settled(@forks, points, roster.capacities_of(@members), tolerance)
   }
+
+  // With the same capacities, every position gets the owner that a rebalance would give it.
+  claim if succeeds and capacities == old @capacities {
+    every other: Layout<n> {
+      if other.is_rebalanced(old self, points, tolerance) {
+        every at: [Int; n] { @owner(at) == other.owner(at) }
+      }
+    }
+  }
+
+  claim if succeeds { @levels == max(old @levels, tree.log2_up(capacities.size)) }
 
   check_capacities(capacities)
   if owners.size != points.size { fail :wrong_owner_count }
   check_points(@box, points)
   self = @regrouped(capacities, points)
-  @rebalance(points, edit owners, tolerance)
+  spec regrouped = self
+  migrations = @rebalance(points, edit owners, tolerance)
+  proof idle_workers_have_no_say(old self, regrouped, self, points, tolerance)
+  migrations
 }
 
 // Returns the layout once the leavers have gone and the joiners have entered, with no cut moved.
 fn Layout.regrouped<n>(self, capacities: [Capacity], points: [Point<n>]) -> Layout<n> {
   proved require 0 < capacities.sum() <= max_int and weights.are_in_range(points)
-  claim result.box == @box and result.capacities == capacities
-  claim result.levels == max(@levels, tree.levels_for(capacities.size))
-
-  // A worker that stays active only loses a position to a joiner.
-  claim every at: [Int; n] {
-    if @owner(at) is some(from)
-        and result.owner(at) is some(to)
-        and roster.stays(from, @capacities, capacities) {
-      to == from or roster.joins(to, @capacities, capacities)
-    }
+  claim result.is_regrouped(self, capacities, points)
+  claim if capacities == @capacities {
+    reshape.are_pruned(@forks, @members, result.forks, result.members)
   }
 
   (placed, joiners) = roster.replace_leavers(@members, @capacities, capacities)
@@ -318,6 +323,7 @@ fn Layout.regrouped<n>(self, capacities: [Capacity], points: [Point<n>]) -> Layo
   var scratch = copy points
   proof roster.roster_adds_up(hosts + joiners, capacities)
   reshape.Team { forks, members } = reshape.join(kept, levels, hosts, joiners, @box, edit scratch)
+  prove reshape.are_joined(kept, forks, members, @box, points)
   proof roster.roster_in_any_order(members, hosts + joiners, capacities)
   prove tree.is_tree(forks)
   prove every member in hosts + joiners { member.capacity > 0 }
@@ -419,6 +425,40 @@ spec fn Layout.part_of<n>(self, worker: Int) -> Region<n> {
 
   place = @places[worker] else return Region { low: @box.low, high: @box.low }
   tree.parts(@forks, @box)[place]
+}
+
+// Every cut has followed the rule for rebalancing, and each worker has kept its place.
+spec fn Layout.is_rebalanced<n>(
+  self,
+  before: Layout<n>,
+  points: [Point<n>],
+  tolerance: Int,
+) -> Bool {
+  @box == before.box
+    and @members == before.members
+    and @levels == before.levels
+    and tree.are_shifted(before.forks, @forks, points, roster.capacities_of(@members), tolerance)
+}
+
+// A worker that stays active has only lost positions to joiners. Every cut is either an old one
+// that hasn't moved, or a fresh one between a host and a joiner.
+spec fn Layout.is_regrouped<n>(
+  self,
+  before: Layout<n>,
+  capacities: [Capacity],
+  points: [Point<n>],
+) -> Bool {
+  @box == before.box
+    and @capacities == capacities
+    and @levels == max(before.levels, tree.log2_up(capacities.size))
+    and (every at: [Int; n] {
+      if before.owner(at) is some(from)
+          and @owner(at) is some(to)
+          and roster.stays(from, before.capacities, capacities) {
+        to == from or roster.joins(to, before.capacities, capacities)
+      }
+    })
+    and reshape.are_reshaped(before.forks, @forks, @members, @box, points)
 }
 
 pub spec fn Layout.are_owners<n>(self, owners: [Worker], points: [Point<n>]) -> Bool {

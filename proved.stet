@@ -31,6 +31,7 @@ pub fn use_everything<n>(box: Region<n>, points: [Point<n>], capacities: [Capaci
   _ = layout.reassign(points, edit owners)
   _ = layout.change_workers(capacities, points, edit owners)
   _ = rebalancing_again_changes_nothing(edit layout, points, edit owners, 5)
+  _ = same_capacities_just_rebalance(layout, points, owners, 5, box.low)
 
   // Any arguments will do, since a lemma is proved for all of them.
   spec cut = Cut<n> { axis: 0, position: 0 }
@@ -56,6 +57,25 @@ pub fn rebalancing_again_changes_nothing<n>(
   // The owners were already right, so a migration would lead from a worker to itself.
   prove if migrations.size > 0 { migrations[0].from == migrations[0].to }
   migrations.is_empty() and layout.cells() == cells
+}
+
+// With unchanged capacities, a change gives any position the owner that a rebalance would.
+pub fn same_capacities_just_rebalance<n>(
+  layout: Layout<n>,
+  points: [Point<n>],
+  owners: [Worker],
+  tolerance: Percent,
+  at: [Int; n],
+) -> Bool {
+  claim result
+
+  var rebalanced = copy layout, changed = copy layout, scratch = copy owners
+  _ = rebalanced.rebalance(points, edit scratch, tolerance) catch _ { return true }
+  _ = changed.change_workers(layout.capacities, points, edit scratch, tolerance) catch _ {
+    return false
+  }
+
+  changed.owner(at) == rebalanced.owner(at)
 }
 
 // A cut that follows the rule for rebalancing only moves if that makes its busier side less busy.

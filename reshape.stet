@@ -19,6 +19,7 @@ pub fn leave<n>(forks: [Fork<n>], levels: Levels, members: [Member]) -> List<For
   require members.size == forks.size + 1
   proved require tree.fits(forks, levels) and members.any(member => member.capacity > 0)
   claim tree.fits(result, levels) and result.size + 1 == roster.active(members).size
+  claim are_pruned(forks, members, result, roster.active(members))
 
   // A member that stays keeps every position that it had.
   claim every at: [Int; n] {
@@ -31,15 +32,16 @@ pub fn leave<n>(forks: [Fork<n>], levels: Levels, members: [Member]) -> List<For
   if forks.is_empty() { return [] }
   Fork { cut, middle } = forks[0]
   (lower, upper) = (members[..middle], members[middle..])
-  prove members == lower + upper
-  prove roster.active(members) == roster.active(lower) + roster.active(upper)
+  proof roster.active_split(members, middle)
+  proof roster.idle_has_nothing(lower)
+  proof roster.idle_has_nothing(upper)
   if lower.all(member => member.capacity == 0) { return leave(forks[middle..], levels - 1, upper) }
   if upper.all(member => member.capacity == 0) { return leave(forks[1..middle], levels - 1, lower) }
-  tree.forked(
-    cut,
-    leave(forks[1..middle], levels - 1, lower),
-    leave(forks[middle..], levels - 1, upper),
-  )
+  below = leave(forks[1..middle], levels - 1, lower)
+  above = leave(forks[middle..], levels - 1, upper)
+  prove roster.active(members)[..below.size + 1] == roster.active(lower)
+  prove roster.active(members)[below.size + 1..] == roster.active(upper)
+  tree.forked(cut, below, above)
 }
 
 // Returns the team once each joiner in turn has found a host, and taken part of its cell. It
@@ -70,6 +72,8 @@ pub fn join<n>(
   }
 
   claim are_joined(forks, result.forks, result.members, region, old points)
+
+  claim if joiners.size == 0 { result.forks == forks and result.members == members }
 
   // A position only passes to a joiner.
   claim every at: [Int; n] {
@@ -176,6 +180,52 @@ fn pick_sides(joiners: [Member], sides: (Side, Side)) -> (List<Member>, List<Mem
 fn goes_below(below: Side, above: Side) -> Bool {
   if below.workers != above.workers { return below.workers < above.workers }
   i128(below.weight) * above.capacity >= i128(above.weight) * below.capacity
+}
+
+// Some places have been taken out of the tree, and then some have been added.
+pub spec fn are_reshaped<n>(
+  before: [Fork<n>],
+  after: [Fork<n>],
+  members: [Member],
+  region: Region<n>,
+  points: [Point<n>],
+) -> Bool {
+  any placed: List<Member> {
+    any kept: List<Fork<n>> {
+      are_pruned(before, placed, kept, roster.active(placed))
+        and are_joined(kept, after, members, region, points)
+    }
+  }
+}
+
+// Each cut that had no capacity on one side has gone with that side, and the rest are as they were.
+pub spec fn are_pruned<n>(
+  before: [Fork<n>],
+  members: [Member],
+  after: [Fork<n>],
+  kept: [Member],
+) -> Bool {
+  claim if result {
+    roster.capacities_of(kept).sum() == roster.capacities_of(members).sum()
+  }
+
+  if not tree.is_tree(before) or members.size != before.size + 1 { return false }
+  if not tree.is_tree(after) or kept.size != after.size + 1 { return false }
+  if before.size == 0 { return kept == members }
+  Fork { cut, middle } = before[0]
+  (lower, upper) = (members[..middle], members[middle..])
+  if roster.capacities_of(lower).sum() == 0 {
+    return are_pruned(before[middle..], upper, after, kept)
+  }
+
+  if roster.capacities_of(upper).sum() == 0 {
+    return are_pruned(before[1..middle], lower, after, kept)
+  }
+
+  root = after.first() else return false
+  root.cut == cut
+    and are_pruned(before[1..middle], lower, after[1..root.middle], kept[..root.middle])
+    and are_pruned(before[middle..], upper, after[root.middle..], kept[root.middle..])
 }
 
 // The old cuts are as they were, and each new one is fresh for its host's cell. A host stays below

@@ -18,7 +18,7 @@ pub type Levels = Int where 0 <= it <= 64
 // Returns log2 of a number of workers, rounded up.
 pub fn levels_for(count: Size) -> Levels {
   require count > 0
-  claim count <= 1 << result < 2 * count
+  claim result == log2_up(count)
 
   u64(count - 1).bit_width()
 }
@@ -295,6 +295,14 @@ pub spec fn is_tree<n>(forks: [Fork<n>]) -> Bool {
   if forks.size == 0 { return true }
   middle = forks[0].middle
   1 <= middle <= forks.size and is_tree(forks[1..middle]) and is_tree(forks[middle..])
+}
+
+pub spec fn log2_up(count: Int) -> Int {
+  claim result >= 0
+  claim if count > 0 { count <= 1 << result < 2 * count }
+  decreases count
+
+  if count <= 1 { 0 } else { 1 + log2_up((count + 1) / 2) }
 }
 
 // The most cuts that lie between the root and a place.

@@ -92,3 +92,21 @@ pub proof fn best_shares_space<n>(
   require is_on_the_way(points, cut.axis, cut.position, shares, preferred)
   claim shares_space(points, region, cut, shares.below, shares.above)
 }
+
+// A cut between two positions is no worse than the worse of them.
+pub proof fn no_peak_between<n>(
+  points: [Point<n>],
+  cut: Cut<n>,
+  low: Int,
+  high: Int,
+  below: Int,
+  above: Int,
+) {
+  require below >= 0, above >= 0
+
+  spec peak = peak_busyness(points, cut.axis, cut.position, below, above)
+  claim if low <= cut.position <= high {
+    peak <= peak_busyness(points, cut.axis, low, below, above)
+      or peak <= peak_busyness(points, cut.axis, high, below, above)
+  }
+}

@@ -73,3 +73,94 @@ proof fn first_cut_is_new<n>(
 
   prove forks_below(pair) == [] and forks_above(pair) == []
 }
+
+// The cuts that go have no say in a rebalance, so a position gets the same owner without them.
+pub proof fn pruned_shifts_alike<n>(
+  full: [Fork<n>],
+  full_shifted: [Fork<n>],
+  members: [Member],
+  pruned: [Fork<n>],
+  pruned_shifted: [Fork<n>],
+  kept: [Member],
+  points: [Point<n>],
+  tolerance: Int,
+  at: [Int; n],
+) {
+  require are_pruned(full, members, pruned, kept)
+  require tree.are_shifted(full, full_shifted, points, roster.capacities_of(members), tolerance)
+  require tree.are_shifted(pruned, pruned_shifted, points, roster.capacities_of(kept), tolerance)
+  require tree.shuts_out_idle(full_shifted, roster.capacities_of(members)),
+    tree.is_tree(pruned_shifted)
+  require weights.are_in_range(points), every axis in 0..n { at[axis] < max_int }
+  claim members[tree.falls_to(full_shifted, at)] == kept[tree.falls_to(pruned_shifted, at)]
+  decreases full.size
+
+  if full.size == 0 { return }
+  Fork { cut, middle } = full_shifted[0]
+  (lower, upper) = (members[..middle], members[middle..])
+  (below, above) = (tree.points_below(points, cut), tree.points_above(points, cut))
+  (capacity_below, capacity_above) =
+    (roster.capacities_of(lower).sum(), roster.capacities_of(upper).sum())
+  roster.capacities_split(members, middle)
+  tree.far_cut_parts_nothing(points, cut)
+  if capacity_below == 0 {
+    pruned_shifts_alike(
+      full[middle..],
+      full_shifted[middle..],
+      upper,
+      pruned,
+      pruned_shifted,
+      kept,
+      points,
+      tolerance,
+      at,
+    )
+  } else if capacity_above == 0 {
+    pruned_shifts_alike(
+      full[1..middle],
+      full_shifted[1..middle],
+      lower,
+      pruned,
+      pruned_shifted,
+      kept,
+      points,
+      tolerance,
+      at,
+    )
+  } else {
+    split = pruned[0].middle
+    tree.sides_in_range(points, cut)
+    roster.capacities_split(kept, split)
+    tree.shifts_one_way(
+      full[0].cut,
+      cut,
+      pruned_shifted[0].cut,
+      points,
+      capacity_below,
+      capacity_above,
+      tolerance,
+    )
+    pruned_shifts_alike(
+      full[1..middle],
+      full_shifted[1..middle],
+      lower,
+      pruned[1..split],
+      pruned_shifted[1..split],
+      kept[..split],
+      below,
+      tolerance,
+      at,
+    )
+    pruned_shifts_alike(
+      full[middle..],
+      full_shifted[middle..],
+      upper,
+      pruned[split..],
+      pruned_shifted[split..],
+      kept[split..],
+      above,
+      tolerance,
+      at,
+    )
+  }
+}

@@ -38,6 +38,30 @@ pub proof fn sums_agree(members: [Member], by_place: [Int], by_worker: [Int]) {
   sums_agree(members[..last], by_place[..last], by_worker.with_item_at(members[last].worker, 0))
 }
 
+pub proof fn capacities_split(members: [Member], middle: Int) {
+  require 0 <= middle <= members.size
+  claim capacities_of(members)[..middle] == capacities_of(members[..middle])
+  claim capacities_of(members)[middle..] == capacities_of(members[middle..])
+}
+
+pub proof fn active_split(members: [Member], middle: Int) {
+  require 0 <= middle <= members.size
+
+  spec lower = active(members[..middle])
+  spec upper = active(members[middle..])
+  claim active(members) == lower + upper
+  claim if lower.size == 0 { active(members) == upper }
+  claim if upper.size == 0 { active(members) == lower }
+
+  prove members == members[..middle] + members[middle..]
+}
+
+pub proof fn idle_has_nothing(members: [Member]) {
+  spec is_idle = members.all(member => member.capacity == 0)
+  claim is_idle == (capacities_of(members).sum() == 0)
+  claim is_idle == (active(members).size == 0)
+}
+
 proof fn filling_adds_one(members: [Member], place: Int, joiner: Member) {
   require 0 <= place < members.size, members[place].capacity == 0, joiner.capacity > 0
   claim is_permutation(active(members.with_item_at(place, joiner)), active(members) + [joiner])

@@ -78,6 +78,41 @@ pub proof fn shifting_settles<n>(
   shifting_settles(before[middle..], after[middle..], above, capacities[middle..], tolerance)
 }
 
+pub proof fn far_cut_parts_nothing<n>(points: [Point<n>], cut: Cut<n>) {
+  require weights.are_in_range(points)
+  claim if cut.position == min_int { points_above(points, cut) == points }
+  claim if cut.position == max_int { points_below(points, cut) == points }
+
+  if cut.position == min_int { sides_of_parted(points, cut, 0) }
+  if cut.position == max_int { sides_of_parted(points, cut, points.size) }
+}
+
+pub proof fn sides_in_range<n>(points: [Point<n>], cut: Cut<n>) {
+  require weights.are_in_range(points)
+  claim weights.are_in_range(points_below(points, cut))
+  claim weights.are_in_range(points_above(points, cut))
+}
+
+// The rule for rebalancing leaves no choice. If two best positions were equally near, the cut
+// would have started between them, at a position that's best too.
+pub proof fn shifts_one_way<n>(
+  before: Cut<n>,
+  a: Cut<n>,
+  b: Cut<n>,
+  points: [Point<n>],
+  below: Int,
+  above: Int,
+  tolerance: Int,
+) {
+  require below >= 0, above >= 0
+  require is_shifted(before, a, points, below, above, tolerance)
+  require is_shifted(before, b, points, below, above, tolerance)
+  claim a == b
+
+  (low, high) = (min(a.position, b.position), max(a.position, b.position))
+  balance.no_peak_between(points, before, low, high, below, above)
+}
+
 // The code reorders the points as it goes. The rest of these lemmas say that their order doesn't
 // matter.
 

@@ -27,6 +27,8 @@ fn follows_a_swap<n>() -> Bool fails bisect.Problem {
     and layout.reassign([near, far], edit owners).size == 2
     and layout.cells().size == 2
     and layout.neighbors(0) == [1]
+    and layout.change_workers([0, 1, 1], [near, far], edit owners).size == 1
+    and layout.neighbors(2) == [1]
 }
 
 fn main() -> u8 {
