@@ -6,8 +6,6 @@ pub module
 // Valid input never ends the caller's program, so every sum and index has to be proved.
 must not panic
 
-part proofs/bisect
-
 import ./balance
 import ./reshape
 import ./roster { Member }
@@ -303,7 +301,30 @@ pub fn Layout.change_workers<n>(
   self = @regrouped(capacities, points)
   spec regrouped = self
   migrations = @rebalance(points, edit owners, tolerance)
-  proof idle_workers_have_no_say(old self, regrouped, self, points, tolerance)
+
+  // With the same capacities, only idle workers have gone, and they had no say in a rebalance.
+  prove every other: Layout<n> {
+    every at: [Int; n] {
+      if capacities == old @capacities
+          and other.is_rebalanced(old self, points, tolerance)
+          and @box.contains(at) {
+        @owner(at) == other.owner(at)
+      }
+    }
+  } by {
+    reshape.pruned_shifts_alike(
+      old @forks,
+      other.forks,
+      old @members,
+      regrouped.forks,
+      @forks,
+      @members,
+      points,
+      tolerance,
+      at,
+    )
+  }
+
   migrations
 }
 

@@ -9,7 +9,7 @@ import ./weights { max_int, min_int }
 
 // A cut, and how many of its subtree's places are below it. In that subtree, the side below has
 // forks[1..middle] and places[..middle], and the side above has the rest of each.
-pub data Fork<n> { cut: Cut<n>, middle: Size }
+pub data Fork<n> { cut: Cut<n>, middle: Size } where middle > 0
 
 // A limit on how many cuts deep a tree is. Each walk counts it down, which is how a release knows
 // that the walk fits on the stack.
@@ -180,7 +180,7 @@ pub fn place_at<n>(forks: [Fork<n>], at: [Int; n]) -> Size {
   while root < end {
     invariant root <= end <= forks.size and is_tree(forks[root..end])
     invariant falls_to(forks, at) == first + falls_to(forks[root..end], at)
-    decreases end - root
+    decreases forks.size - root
 
     middle = forks[root].middle
     is_below = forks[root].cut.has_below(at)
@@ -294,7 +294,7 @@ pub spec fn is_rising(workers: [Size]) -> Bool {
 pub spec fn is_tree<n>(forks: [Fork<n>]) -> Bool {
   if forks.size == 0 { return true }
   middle = forks[0].middle
-  1 <= middle <= forks.size and is_tree(forks[1..middle]) and is_tree(forks[middle..])
+  middle <= forks.size and is_tree(forks[1..middle]) and is_tree(forks[middle..])
 }
 
 pub spec fn log2_up(count: Int) -> Int {

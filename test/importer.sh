@@ -9,7 +9,7 @@ cd "$work"
 
 stet new . tool empty > /dev/null
 stet add "$package" local/bisect > added.txt 2>&1 || { cat added.txt; exit 1; }
-if grep "unproved guard" added.txt; then exit 1; fi
+if grep -E "unproved guard|may not terminate" added.txt; then exit 1; fi
 
 cat > src/main.stet <<'END'
 must not panic
