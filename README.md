@@ -26,17 +26,24 @@ fn main() {
   for move in layout.rebalance(points, edit owners) {
     Console.print("point {move.point} goes from worker {move.from} to {move.to}")
   }
+
+  // Worker 0 leaves, and worker 2 joins.
+  for move in layout.change_workers([0, 2, 1], points, edit owners) {
+    Console.print("worker {move.to} takes over point {move.point} from worker {move.from}")
+  }
 }
 ```
 ```text
 owners [0, 0, 1, 1], and worker 0 has x < 30
 point 1 goes from worker 0 to 1
 point 2 goes from worker 1 to 0
+worker 2 takes over point 0 from worker 0
+worker 2 takes over point 2 from worker 0
 ```
 
 `stet run demo/main.stet` draws the cells as two flocks cross a field.
 
-Releasing your program takes a few seconds longer the first time, while Stet proves that the package can't panic in your number of dimensions. Unless your program says `must not panic`, its report still counts three places where the package "can panic". Those are the same in any number of dimensions, so they're proved here and not again in your release.
+Releasing your program takes a few seconds longer the first time, while Stet proves that the package can't panic in your number of dimensions. Unless your program says `must not panic`, its report still counts up to seven places where the package "can panic". Those are the same in any number of dimensions, so they're proved here and not again in your release.
 
 ## Calls
 The `2` is the number of dimensions, and can be any number from 1 up. Workers and points are known by their positions in your lists.
@@ -49,6 +56,7 @@ The `2` is the number of dimensions, and can be any number from 1 up. Workers an
 | `layout.owner(at)`, `layout.owners(points)` | Finds the owner of one position, or of every point. |
 | `layout.rebalance(points, edit owners, tolerance: 5)` | Moves the unbalanced cuts, updates `owners`, and returns a `Migration` for each point whose owner changed. |
 | `layout.reassign(points, edit owners)` | The same, but moves no cut. |
+| `layout.change_workers(capacities, points, edit owners, tolerance: 5)` | Lets workers join, leave and change capacity, and then rebalances. The migrations lead from the given owners to the final ones. |
 
 A layout doesn't keep your points, so they can come and go. Keep `owners` in step with them, and give a new point `layout.owner(at)`.
 
@@ -56,23 +64,38 @@ A call fails with a `Problem` if the box is empty, a point is outside it, no wor
 
 ## How it cuts
 - **The best-balanced positions** on an axis are those where the busier side is least busy, and so finishes first. A side's busyness is its weight divided by its workers' total capacity, and it's compared exactly. Positions tie if their busier sides are equally busy, however they split the weight. A side with some capacity gets no weight if that's best. Each cut is judged alone, so nothing is promised about the best layout overall.
-- **A fresh cut** crosses the longest side of its region, with the first half of the region's workers below it and the rest above. It goes at a best-balanced position, and of several, the one nearest to dividing the side's length by capacity. Points with the same coordinate on that axis stay together, so a heavy point or a row of points can leave even the best cut uneven, and workers idle. A cell can be empty, even in a box with room for every worker.
+- **A fresh cut** crosses the longest side of its region, and `divide` puts the first half of the region's workers below it and the rest above. It goes at a best-balanced position, and of several, the one nearest to dividing the side's length by capacity. Points with the same coordinate on that axis stay together, so a heavy point or a row of points can leave even the best cut uneven, and workers idle. A cell can be empty, even in a box with room for every worker.
 - **A cut is unbalanced** if one side is over its share by more than `tolerance` percent. Too little work doesn't count. An unbalanced cut moves along its axis to the nearest best position, or stays if it's already at one. Each cut is judged within its own region, so the slack can add up: eight workers are three cuts deep, and at 5% one of them can be 16% over.
-- **Cuts keep their axes,** so cells can grow thin after a long drift. To start afresh, or to change the workers, call `divide` again, and then `reassign` on the new layout to get the migrations. To drain a worker, do that with its capacity at 0.
+- **Cuts keep their axes,** so cells can grow thin after a long drift. To start afresh, call `divide` again, and then `reassign` on the new layout to get the migrations.
 
 Dividing and rebalancing take time in proportion to (points + workers) × log(workers), and one temporary copy of the points. With a million points and 1,024 workers, each took about 0.1 s on one core (bench/main.stet).
 
+## Changing the workers
+`change_workers` keeps the cuts that it can, so one worker joining 64 moves about 5% of the points, where dividing afresh moves about 90%. Workers keep their numbers. The new list may be longer or shorter, and the layout has one cell for each entry. A worker is *active* if it's listed with a capacity above 0, so to drain one, set its capacity to 0. These steps happen in order, with the new capacities:
+
+1. **Replace.** The lowest-numbered joiner takes the lowest-numbered leaver's cell, and so on until either kind runs out.
+2. **Leave.** The other leavers go. A cut with no active worker on one side goes too, and its other side takes over the region.
+3. **Join.** The other joiners enter, lowest number first. Each starts at the outermost cut, and takes the side with fewer active workers, or else the busier side, or else the side below. The cell that it reaches gets a fresh cut, with its worker below and the joiner above.
+4. **Rebalance,** with the given tolerance.
+
+**Losing many neighboring workers at once can still move most points.** Their work has to cross the outer cuts to reach the others, and moving those unbalances the cuts inside them.
+
+A change takes about one to three times as long as dividing, even when 100,000 workers join or leave at once. Time and memory don't grow with the number of past changes.
+
 ## What's proved
-For one to four dimensions:
+For one to four dimensions, and after any series of changes to the workers:
 - Every position in the box has one owner, and is in that worker's cell and no other. No cell has a position outside the box.
 - Every cell, even an empty one, has its corners in the box or on its edge, and `high` is never below `low`. The lengths, areas or volumes of all the cells add up to the box's.
 - Each fresh cut crosses the longest side of its region, and no position on that axis leaves its busier side less busy. If several tie, as they all do where there's no weight, and both sides have capacity, it leaves each some room if it can, and comes as near as that allows to dividing the side by capacity.
 - Rebalancing leaves each balanced cut where it is, and puts every other at the nearest of the best positions on its axis. A cut moves only if that makes its busier side less busy than leaving it would, with the points that it has once the cuts around it have moved. Rebalancing again with the same points and tolerance changes nothing.
 - If any position on a cut's axis has both sides within some tolerance, so does every best position.
-- After `rebalance` or `reassign`, `owners` is right for every point, and the migrations are exactly its changes, each once and in order.
+- After `rebalance`, `reassign` or `change_workers`, `owners` is right for every point, and the migrations are exactly its changes, each once and in order.
+- Until its last step, a change passes no position between two workers that both stay active, and each cut is either an old one that hasn't moved or a fresh one. The last step follows the rules for rebalancing.
+- With unchanged capacities, a change gives every position the owner that a rebalance would.
+- No worker is more than log2(k) cuts deep, rounded up, where k is the length of the longest list of capacities that the layout has had.
 - A worker with a capacity of 0 has an empty cell, however the cuts move, so no call gives it a point.
 - Two workers are neighbors exactly when one step can lead from one's cell to the other's. Each is listed once, in order.
-- `divide`, `owners`, `rebalance` and `reassign` accept all valid input. A refused call changes nothing, and its input really has the `Problem` that it fails with.
+- `divide`, `owners`, `rebalance`, `reassign` and `change_workers` accept all valid input. A refused call changes nothing, and its input really has the `Problem` that it fails with.
 - Every call ends, and none overflows or panics, apart from the caller's bugs above.
 
 Where the proofs stop:
@@ -86,6 +109,8 @@ The caller's bugs: a negative weight, capacity or tolerance, and a worker that d
 ## What's only tested
 - Which of several longest sides `divide` picks, and which of two positions that share the weight and the space equally well.
 - That each worker ends up near its share of a whole crowd, if no two points have the same coordinate on an axis. The proofs are about one cut at a time.
+- Which leaver a joiner replaces, and which cell it shares if there's none.
+- How many points a change moves, and how long it takes (test/many_workers.sh).
 - The wording of each `Problem`.
 
-The tests also compare cells, owners, neighbors and migrations with a slow model that tries every position, and use coordinates, weights and capacities as large as an Int. test/importer.sh releases and runs two programs that import the package, one of which is the example above.
+The tests also compare cells, owners, neighbors and migrations with a slow model that tries every position and adds joiners one at a time, and use coordinates, weights and capacities as large as an Int. test/importer.sh releases and runs two programs that import the package, one of which is the example above.
