@@ -344,10 +344,7 @@ fn Layout.regrouped<n>(self, capacities: [Capacity], points: [Point<n>]) -> Layo
   var scratch = copy points
   proof roster.roster_adds_up(hosts + joiners, capacities)
   reshape.Team { forks, members } = reshape.join(kept, levels, hosts, joiners, @box, edit scratch)
-  prove reshape.are_joined(kept, forks, members, @box, points)
   proof roster.roster_in_any_order(members, hosts + joiners, capacities)
-  prove tree.is_tree(forks)
-  prove every member in hosts + joiners { member.capacity > 0 }
   proof permutation_all(members, hosts + joiners, member => member.capacity > 0)
   proof tree.none_to_shut_out(forks, roster.capacities_of(members))
   places = roster.places(members, capacities)

@@ -39,8 +39,6 @@ pub fn leave<n>(forks: [Fork<n>], levels: Levels, members: [Member]) -> List<For
   if upper.all(member => member.capacity == 0) { return leave(forks[1..middle], levels - 1, lower) }
   below = leave(forks[1..middle], levels - 1, lower)
   above = leave(forks[middle..], levels - 1, upper)
-  prove roster.active(members)[..below.size + 1] == roster.active(lower)
-  prove roster.active(members)[below.size + 1..] == roster.active(upper)
   tree.forked(cut, below, above)
 }
 

@@ -21,11 +21,7 @@ pub fn places(members: [Member], capacities: [Capacity]) -> List<Size?> {
   claim result.size == capacities.size and are_places(result, members)
 
   var found: List<Size?> = List.filled(capacities.size, none)
-  for place, member in members {
-    invariant found.size == capacities.size and are_places(found, members[..place])
-
-    found[member.worker] = place
-  }
+  for place, member in members { found[member.worker] = place }
 
   found
 }
@@ -47,9 +43,6 @@ pub fn others_at(members: [Member], held: [Size], worker: Size) -> List<Size> {
   spec unsorted = workers
   prove unsorted.all_distinct(other => other)
   workers.sort()
-  proof permutation_distinct(workers, unsorted, other => other)
-  proof permutation_has_same_items(workers, unsorted)
-  prove tree.is_rising(workers)
   workers.filter(other => other != worker)
 }
 
@@ -80,7 +73,6 @@ pub fn replace_leavers(
   spec start = placed
   proof stayers_and_joiners(members, start, joiners, before, after)
   for worker, held in places(members, before) {
-    invariant placed.size == members.size and count <= joiners.size
     invariant is_permutation(active(placed), active(start) + joiners[..count])
     invariant every place, member in members {
       if member.worker < worker
@@ -101,8 +93,6 @@ pub fn replace_leavers(
   }
 
   proof roster_in_any_order(active(placed) + joiners[count..], active(start) + joiners, after)
-  proof roster_adds_up(active(placed) + joiners[count..], after)
-  proof roster_adds_up(members, before)
   (placed, joiners[count..])
 }
 

@@ -85,7 +85,8 @@ pub fn fresh_cut<n>(region: Region<n>, points: [Point<n>], shares: Shares) -> Cu
   preferred = balance.proportional_position(region, axis, shares)
   cut = Cut<n> { axis, position: balance.best_position(points, axis, shares, preferred) }
   proof balance.far_cut_is_exact(points, Cut<n> { axis, position: preferred }, shares, 0)
-  prove if shares.below == 0 or shares.above == 0 { cut.position == preferred }
+
+  // The best position that's nearest to the preferred one also shares the space best.
   proof balance.best_shares_space(points, region, cut, shares, preferred)
   cut
 }
@@ -178,6 +179,7 @@ pub fn place_at<n>(forks: [Fork<n>], at: [Int; n]) -> Size {
 
   var root = 0, end: Int = forks.size, first = 0
   while root < end {
+    // The position falls in this subtree, whose places are numbered from first.
     invariant root <= end <= forks.size and is_tree(forks[root..end])
     invariant falls_to(forks, at) == first + falls_to(forks[root..end], at)
     decreases forks.size - root

@@ -70,8 +70,6 @@ proof fn first_cut_is_new<n>(
     members[after[0].middle].capacity,
   )
   claim are_joined([], after, members, region, points)
-
-  prove forks_below(pair) == [] and forks_above(pair) == []
 }
 
 // The cuts that go have no say in a rebalance, so a position gets the same owner without them.

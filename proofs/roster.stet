@@ -3,9 +3,6 @@ part of roster
 pub proof fn roster_in_any_order(a: [Member], b: [Member], capacities: [Capacity]) {
   require is_permutation(a, b), is_roster(b, capacities)
   claim is_roster(a, capacities)
-
-  permutation_distinct(a, b, member => member.worker)
-  permutation_has_same_items(a, b)
 }
 
 // A roster has all the capacity, and no more members than there are workers.
@@ -52,8 +49,6 @@ pub proof fn active_split(members: [Member], middle: Int) {
   claim active(members) == lower + upper
   claim if lower.size == 0 { active(members) == upper }
   claim if upper.size == 0 { active(members) == lower }
-
-  prove members == members[..middle] + members[middle..]
 }
 
 pub proof fn idle_has_nothing(members: [Member]) {
@@ -65,12 +60,6 @@ pub proof fn idle_has_nothing(members: [Member]) {
 proof fn filling_adds_one(members: [Member], place: Int, joiner: Member) {
   require 0 <= place < members.size, members[place].capacity == 0, joiner.capacity > 0
   claim is_permutation(active(members.with_item_at(place, joiner)), active(members) + [joiner])
-
-  (front, back) = (members[..place], members[place + 1..])
-  prove members == front + [members[place]] + back
-  prove members.with_item_at(place, joiner) == front + [joiner] + back
-  prove active(members) == active(front) + active(back)
-  prove active(members.with_item_at(place, joiner)) == active(front) + [joiner] + active(back)
 }
 
 spec fn are_joiners(joiners: [Member], before: [Capacity], after: [Capacity]) -> Bool {
@@ -107,14 +96,4 @@ proof fn stayers_and_joiners(
   claim is_roster(active(placed) + joiners, after)
 
   prove placed.all_distinct(member => member.worker)
-  prove active(placed).all_distinct(member => member.worker)
-  prove every member in active(placed) {
-    stays(member.worker, before, after) and member.capacity == after[member.worker]
-  }
-
-  prove every worker in 0..after.size {
-    if stays(worker, before, after) { has_worker(active(placed), worker) }
-  }
-
-  prove are_listed(active(placed) + joiners, after)
 }

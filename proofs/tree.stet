@@ -82,9 +82,6 @@ pub proof fn far_cut_parts_nothing<n>(points: [Point<n>], cut: Cut<n>) {
   require weights.are_in_range(points)
   claim if cut.position == min_int { points_above(points, cut) == points }
   claim if cut.position == max_int { points_below(points, cut) == points }
-
-  if cut.position == min_int { sides_of_parted(points, cut, 0) }
-  if cut.position == max_int { sides_of_parted(points, cut, points.size) }
 }
 
 pub proof fn sides_in_range<n>(points: [Point<n>], cut: Cut<n>) {
@@ -93,8 +90,7 @@ pub proof fn sides_in_range<n>(points: [Point<n>], cut: Cut<n>) {
   claim weights.are_in_range(points_above(points, cut))
 }
 
-// The rule for rebalancing leaves no choice. If two best positions were equally near, the cut
-// would have started between them, at a position that's best too.
+// The rule for rebalancing leaves no choice.
 pub proof fn shifts_one_way<n>(
   before: Cut<n>,
   a: Cut<n>,
@@ -109,6 +105,8 @@ pub proof fn shifts_one_way<n>(
   require is_shifted(before, b, points, below, above, tolerance)
   claim a == b
 
+  // If two best positions were equally near, the cut would have started between them, at a position
+  // that's best too.
   (low, high) = (min(a.position, b.position), max(a.position, b.position))
   balance.no_peak_between(points, before, low, high, below, above)
 }
