@@ -43,7 +43,7 @@ worker 2 takes over point 2 from worker 0
 
 `stet run demo/main.stet` draws the cells as two flocks cross a field.
 
-Releasing your program takes a few seconds longer the first time, while Stet proves that the package can't panic in your number of dimensions. Unless your program says `must not panic`, its report still counts up to seven places where the package "can panic". Those are the same in any number of dimensions, so they're proved here and not again in your release.
+Releasing your program takes about ten seconds longer the first time, while Stet proves that the package can't panic in your number of dimensions. Unless your program says `must not panic`, its report still counts up to seven places where the package "can panic". Those are the same in any number of dimensions, so they're proved here and not again in your release.
 
 ## Calls
 The `2` is the number of dimensions, and can be any number from 1 up. Workers and points are known by their positions in your lists.
@@ -80,7 +80,7 @@ Dividing and rebalancing take time in proportion to (points + workers) × log(wo
 
 **Losing many neighboring workers at once can still move most points.** Their work has to cross the outer cuts to reach the others, and moving those unbalances the cuts inside them.
 
-A change takes about one to three times as long as dividing, even when 100,000 workers join or leave at once. Time and memory don't grow with the number of past changes.
+With a million points, a change took up to three times as long as dividing, even when 100,000 workers joined or left at once. Time and memory don't grow with the number of past changes.
 
 ## What's proved
 For one to four dimensions, and after any series of changes to the workers:
