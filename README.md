@@ -113,4 +113,4 @@ The caller's bugs: a negative weight, capacity or tolerance, and a worker that d
 - How many points a change moves, and how long it takes (test/many_workers.sh).
 - The wording of each `Problem`.
 
-The tests also compare cells, owners, neighbors and migrations with a slow model that tries every position and adds joiners one at a time, and use coordinates, weights and capacities as large as an Int. test/importer.sh releases and runs two programs that import the package, one of which is the example above.
+The tests also compare cells, owners, neighbors and migrations with a slow model that tries every position and adds joiners one at a time, and use coordinates, weights and capacities as large as an Int. test/importer.sh releases and runs the example above. slow/strict_importer.sh, which is run by hand, does the same for a program that says `must not panic`.

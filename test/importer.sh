@@ -11,36 +11,6 @@ stet new . tool empty > /dev/null
 stet add "$package" local/bisect > added.txt 2>&1 || { cat added.txt; exit 1; }
 if grep -E "unproved guard|may not terminate" added.txt; then exit 1; fi
 
-cat > src/main.stet <<'END'
-must not panic
-
-import local/bisect { Point, Region }
-
-// Two points swap places, so both migrate.
-fn follows_a_swap<n>() -> Bool fails bisect.Problem {
-  require n > 0
-
-  (near, far) = (Point<n> { at: [10; n] }, Point<n> { at: [90; n] })
-  var layout = bisect.divide(Region<n> { low: [0; n], high: [100; n] }, [near, far], [1, 1])
-  var owners = layout.owners([near, far])
-  layout.rebalance([far, near], edit owners).size == 2
-    and layout.reassign([near, far], edit owners).size == 2
-    and layout.cells().size == 2
-    and layout.neighbors(0) == [1]
-    and layout.change_workers([0, 1, 1], [near, far], edit owners).size == 1
-    and layout.neighbors(2) == [1]
-}
-
-fn main() -> u8 {
-  works = (follows_a_swap<1>() and follows_a_swap<2>() and follows_a_swap<3>()
-    and follows_a_swap<6>()) catch _ { false }
-  if works { 0 } else { 1 }
-}
-END
-
-stet release
-out/main
-
 # The README's example prints what the README says.
 block() { sed -n "/^\`\`\`$1\$/,/^\`\`\`\$/p" "$package/README.md" | sed '1d;$d'; }
 block stet > src/main.stet
