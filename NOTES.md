@@ -9,11 +9,13 @@ None.
 3. A fresh cut crosses the longest side of its region, and no other position on that axis leaves the busier side less busy. A side's busyness is its weight divided by its workers' total capacity, and it's compared exactly.
 4. Rebalancing leaves a balanced cut where it is. It moves an unbalanced one only if that makes its busier side less busy than leaving it would, and no further than the nearest best position. Doing it again with the same points and tolerance changes nothing.
 5. Rebalancing lists exactly the points whose owner changed, each once, with its old and its new owner.
-6. Two workers are neighbors exactly when their cells touch. Each is listed once, in order of worker.
+6. Two workers are neighbors exactly when their cells touch, inside the box or across the joined edges of the axes that the caller says wrap. Each is listed once, in order of worker.
 7. Valid input is always accepted, and never panics or hangs. A call that's refused changes nothing, and names a problem that its input really has.
 8. A worker with a capacity of 0 has an empty cell, however the cuts move, so it gets no weight and no points.
 9. When the workers change, no position passes between two that both stay active, unless the rebalance at the end moves an unbalanced cut. With unchanged capacities, every position gets the owner that a rebalance would give it.
 10. No active worker is more than log2(k) cuts deep, rounded up, where k is the length of the longest list of capacities that the layout has had.
+11. If one worker is listed as another's neighbor, the second is listed as the first's, given the same contact and wrapping.
+12. Wrapping never takes a neighbor away. With no axis wrapping, only contact inside the box counts.
 
 These hold after any series of changes to the workers, and rules 4 and 5 cover a change as they do a rebalance. A worker is active if it's listed with a capacity above 0.
 
@@ -31,7 +33,9 @@ These hold after any series of changes to the workers, and rules 4 and 5 cover a
 - A point may weigh 0, and still has an owner and migrates.
 - A balanced cut stays even if another cut moves past it. The cells on its far side are then empty, until there's enough work to unbalance it.
 - If several points are outside the box, the first is reported.
-- An empty cell has no neighbors.
+- An empty cell has no neighbors, even if it lies on a joined edge, and it doesn't keep others apart.
+- A worker is never its own neighbor, even if its cell spans an axis that wraps.
+- A face lies across one axis only, so cells that meet only by crossing several joined edges at once are neighbors just when contact is anywhere.
 - `owners` may name workers that the layout doesn't have, as it does after there come to be fewer. Their points migrate.
 - A change of workers has four steps, all with the new capacities. Joiners replace leavers, lowest numbers first. The other leavers go, with each cut that has no active worker on one side. The other joiners enter, lowest number first. Then the layout is rebalanced.
 - A joiner finds its host by taking, at each cut, the side with fewer active workers, or else the busier side, or else the side below. Earlier joiners count. The host's cell, even an empty one, gets a fresh cut with the host below it.
