@@ -9,7 +9,7 @@ must not panic
 import ./balance
 import ./reshape
 import ./roster { Member }
-import ./space
+import ./space { Wrapping }
 import ./tree { Fork }
 import ./weights { max_int }
 
@@ -152,13 +152,21 @@ pub fn Layout.cells<n>(self) -> List<Region<n>> {
   cells
 }
 
-// Returns the other workers whose cells touch this one's, in order.
-pub fn Layout.neighbors<n>(self, worker: Worker, contact: Contact = :face) -> List<Worker> {
+// Returns the other workers whose cells touch this one's, in order. On each axis that wraps,
+// the box's high edge is joined to its low edge, and cells touch there as they do inside the box.
+pub fn Layout.neighbors<n>(
+  self,
+  worker: Worker,
+  contact: Contact = :face,
+  wraps: [Bool; n] = [false; n],
+) -> List<Worker> {
   require worker < @capacities.size
   claim terminates
 
   claim every other in 0..@capacities.size {
-    result.has(other) == (other != worker and space.touches(@cell(other), @cell(worker), contact))
+    result.has(other)
+      == (other != worker
+        and space.touches(@cell(other), @cell(worker), contact, Wrapping { box: @box, wraps }))
   }
 
   claim every other in result { other < @capacities.size }
@@ -167,7 +175,8 @@ pub fn Layout.neighbors<n>(self, worker: Worker, contact: Contact = :face) -> Li
   claim tree.is_rising(result)
 
   var found = List<Size>()
-  tree.add_touching(@forks, @levels, @box, 0, @cell(worker), contact, edit found)
+  wrapping = Wrapping { box: @box, wraps }
+  tree.add_touching(@forks, @levels, @box, 0, @cell(worker), contact, wrapping, edit found)
   roster.others_at(@members, found, worker)
 }
 

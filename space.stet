@@ -16,6 +16,9 @@ pub data Cut<n> { axis: Size, position: Int } where axis < n
 // stretch of border, or anywhere at all, even at a corner.
 pub type Contact = face | anywhere
 
+// On each axis that wraps, the box's high edge is joined to its low edge.
+pub data Wrapping<n> { box: Region<n>, wraps: [Bool; n] }
+
 pub fn Cut.has_below<n>(self, at: [Int; n]) -> Bool { at[@axis] < @position }
 
 pub fn Region.contains<n>(self, at: [Int; n]) -> Bool {
@@ -65,22 +68,22 @@ pub fn split<n>(region: Region<n>, cut: Cut<n>) -> (Region<n>, Region<n>) {
   (below, above)
 }
 
-// Whether two regions overlap or are in contact. An empty one touches nothing.
-pub fn touches<n>(a: Region<n>, b: Region<n>, contact: Contact) -> Bool {
+// Whether two regions of a box overlap or are in contact. An empty one touches nothing.
+pub fn touches<n>(a: Region<n>, b: Region<n>, contact: Contact, wrapping: Wrapping<n>) -> Bool {
   // They touch exactly when one step can lead from a position in one to a position in the other.
   claim every from: [Int; n] {
     every to: [Int; n] {
-      if a.contains(from) and b.contains(to) and is_step(from, to, contact) { result }
+      if a.contains(from) and b.contains(to) and is_step(from, to, contact, wrapping) { result }
     }
   }
 
-  claim if result {
-    a.contains(nearest(a, b))
-      and b.contains(nearest(b, a))
-      and is_step(nearest(a, b), nearest(b, a), contact)
+  claim if result and is_part_of(a, wrapping.box) and is_part_of(b, wrapping.box) {
+    a.contains(facing(a, b))
+      and b.contains(facing(b, a))
+      and is_step(facing(a, b), facing(b, a), contact, wrapping)
   }
 
-  if a.is_empty() or b.is_empty() or are_apart(a, b) { return false }
+  if a.is_empty() or b.is_empty() or are_apart(a, b, wrapping) { return false }
 
   match contact {
     :anywhere => true
@@ -92,11 +95,25 @@ pub fn touches<n>(a: Region<n>, b: Region<n>, contact: Contact) -> Bool {
   }
 }
 
-// Whether there's a gap between two regions.
-fn are_apart<n>(a: Region<n>, b: Region<n>) -> Bool {
-  claim result != every axis in 0..n { b.low[axis] <= a.high[axis] and a.low[axis] <= b.high[axis] }
+// Whether some axis has a gap between two regions, and no joined edge where they meet.
+fn are_apart<n>(a: Region<n>, b: Region<n>, wrapping: Wrapping<n>) -> Bool {
+  claim result != every axis in 0..n {
+    (b.low[axis] <= a.high[axis] and a.low[axis] <= b.high[axis]) or wrapping.joins(a, b, axis)
+  }
 
-  any axis in 0..n { a.high[axis] < b.low[axis] or b.high[axis] < a.low[axis] }
+  any axis in 0..n {
+    (a.high[axis] < b.low[axis] or b.high[axis] < a.low[axis]) and not wrapping.joins(a, b, axis)
+  }
+}
+
+// Whether an axis wraps, and two regions reach opposite edges of the box on it.
+fn Wrapping.joins<n>(self, a: Region<n>, b: Region<n>, axis: Size) -> Bool {
+  require axis < n
+
+  (low, high) = (@box.low[axis], @box.high[axis])
+  @wraps[axis]
+    and ((a.low[axis] <= low and high <= b.high[axis])
+      or (b.low[axis] <= low and high <= a.high[axis]))
 }
 
 // Both corners are within the whole or on its edge, and high is never below low.
@@ -120,30 +137,42 @@ pub spec fn is_longest<n>(region: Region<n>, axis: Int) -> Bool {
   }
 }
 
-// A step goes at most one position along each axis. Across a face, it goes along one axis only.
-spec fn is_step<n>(from: [Int; n], to: [Int; n], contact: Contact) -> Bool {
-  (every axis in 0..n { -1 <= to[axis] - from[axis] <= 1 })
+// A step goes at most one position along each axis, where the box's first position comes after its
+// last if the axis wraps. Across a face, it goes along one axis only.
+spec fn is_step<n>(from: [Int; n], to: [Int; n], contact: Contact, wrapping: Wrapping<n>) -> Bool {
+  (every axis in 0..n {
+    -1 <= to[axis] - from[axis] <= 1
+      or (wrapping.wraps[axis]
+        and min(from[axis], to[axis]) == wrapping.box.low[axis]
+        and max(from[axis], to[axis]) == wrapping.box.high[axis] - 1)
+  })
     and (contact is :anywhere or any along in 0..n {
       every axis in 0..n { axis == along or from[axis] == to[axis] }
     })
 }
 
-// The first of the positions in a region that are nearest to another region.
-spec fn nearest<n>(region: Region<n>, other: Region<n>) -> [Int; n] {
+// A position in a region from which a step leads to another region, if they touch.
+spec fn facing<n>(region: Region<n>, other: Region<n>) -> [Int; n] {
   opaque
 
-  claim every axis in 0..n {
-    result[axis] == max(region.low[axis], min(other.low[axis], region.high[axis] - 1))
-  }
+  claim every axis in 0..n { result[axis] == facing_on(region, other, axis) }
 
   var at = region.low
   for axis in 0..n {
-    invariant every done in 0..axis {
-      at[done] == max(region.low[done], min(other.low[done], region.high[done] - 1))
-    }
+    invariant every done in 0..axis { at[done] == facing_on(region, other, done) }
 
-    at[axis] = max(region.low[axis], min(other.low[axis], region.high[axis] - 1))
+    at[axis] = facing_on(region, other, axis)
   }
 
   at
+}
+
+// Where there's a gap, the step has to go the other way around, so it starts at the far end.
+spec fn facing_on<n>(region: Region<n>, other: Region<n>, axis: Int) -> Int {
+  require 0 <= axis < n
+
+  (first, last) = (region.low[axis], max(region.low[axis], region.high[axis] - 1))
+  if region.high[axis] < other.low[axis] { return first }
+  if other.high[axis] < first { return last }
+  max(first, min(other.low[axis], last))
 }

@@ -4,7 +4,7 @@
 part proofs/tree
 
 import ./balance { Capacity, Percent, Shares }
-import ./space { Contact, Cut, Point, Region }
+import ./space { Contact, Cut, Point, Region, Wrapping }
 import ./weights { max_int, min_int }
 
 // A cut, and how many of its subtree's places are below it. In that subtree, the side below has
@@ -228,6 +228,7 @@ pub fn add_touching<n>(
   first: Size,
   target: Region<n>,
   contact: Contact,
+  wrapping: Wrapping<n>,
   edit found: List<Size>,
 ) {
   require first + forks.size <= Size.max_items()
@@ -237,19 +238,28 @@ pub fn add_touching<n>(
     found.has(place)
       == ((old found).has(place)
         or (first <= place <= first + forks.size
-          and space.touches(cell(forks, levels, region, place - first), target, contact)))
+          and space.touches(cell(forks, levels, region, place - first), target, contact, wrapping)))
   }
 
   claim if is_rising(old found) and (every place in old found { place < first }) {
     is_rising(found) and every place in found { place <= first + forks.size }
   }
 
-  if not space.touches(region, target, contact) { return }
+  if not space.touches(region, target, contact, wrapping) { return }
   if forks.is_empty() { return found.push(first) }
   middle = forks[0].middle
   (below, above) = space.split(region, forks[0].cut)
-  add_touching(forks[1..middle], levels - 1, below, first, target, contact, edit found)
-  add_touching(forks[middle..], levels - 1, above, first + middle, target, contact, edit found)
+  add_touching(forks[1..middle], levels - 1, below, first, target, contact, wrapping, edit found)
+  add_touching(
+    forks[middle..],
+    levels - 1,
+    above,
+    first + middle,
+    target,
+    contact,
+    wrapping,
+    edit found,
+  )
 }
 
 fn shares_of(lower: [Capacity], upper: [Capacity]) -> Shares {

@@ -1,0 +1,78 @@
+// Neighbors across edges that wrap around.
+import bisect { Layout, Point, Region, Worker }
+
+const only_x = [true, false]
+const only_y = [false, true]
+const both = [true, true]
+
+// From low y to high y, its rows are workers [0, 2, 8, 10], [1, 3, 9, 11], [4, 6, 12, 14] and
+// [5, 7, 13, 15].
+fn grid() -> Layout<2> {
+  bisect.divide(Region<2> { low: [0, 0], high: [100, 100] }, [], [1; 16])
+}
+
+test "each axis wraps only when that's asked for" {
+  layout = grid()
+  expect layout.neighbors(0) == [1, 2]
+  expect layout.neighbors(0, wraps: only_x) == [1, 2, 10]
+  expect layout.neighbors(0, wraps: only_y) == [1, 2, 5]
+  expect layout.neighbors(0) == [1, 2]
+}
+
+test "corners count across joined edges only if contact is anywhere" {
+  layout = grid()
+  expect layout.neighbors(0, :anywhere, only_x) == [1, 2, 3, 10, 11]
+  expect layout.neighbors(0, :anywhere, both) == [1, 2, 3, 5, 7, 10, 11, 15]
+  expect layout.neighbors(0, :face, both) == [1, 2, 5, 10]
+}
+
+test "a cell away from the joined edges gains no neighbors" {
+  layout = grid()
+  expect layout.neighbors(3, wraps: [each(false, true), each(false, true)]) == [1, 2, 6, 9]
+  expect layout.neighbors(1, wraps: only_y) == [0, 3, 4]
+}
+
+test "a world map joins at the date line" {
+  places = [
+    [-170, -60],
+    [-170, 10],
+    [-50, -60],
+    [-50, 60],
+    [50, -60],
+    [50, 60],
+    [170, 20],
+    [170, 70],
+  ]
+  world = Region<2> { low: [-180, -90], high: [180, 90] }
+  layout = bisect.divide(world, places.map(at => Point<2> { at }), [1; 8])
+  expect layout.cell(1) == Region { low: [-180, 0], high: [-90, 90] }
+  expect layout.cell(6) == Region { low: [90, -90], high: [180, 21] }
+  expect layout.cell(7) == Region { low: [90, 21], high: [180, 90] }
+  expect layout.neighbors(0, wraps: only_x) == [1, 2, 6]
+  expect layout.neighbors(1, wraps: only_x) == [0, 3, 6, 7]
+  expect layout.neighbors(7, wraps: only_x) == [1, 5, 6]
+  expect layout.owner([180, 0]) is none
+}
+
+test "edges wrap after a change of workers" {
+  var layout = grid(), owners = List<Worker>()
+  _ = layout.change_workers([1; 17], [], edit owners)
+  expect layout.cell(16) == Region { low: [12, 0], high: [25, 25] }
+  expect layout.neighbors(16, wraps: both) == [0, 1, 2, 5]
+  expect layout.neighbors(5, wraps: both) == [0, 4, 7, 15, 16]
+}
+
+test "a line that wraps is a ring" {
+  layout = bisect.divide(Region<1> { low: [-30], high: [30] }, [], [1; 3])
+  expect layout.neighbors(0, wraps: [true]) == [1, 2]
+  expect layout.neighbors(1, wraps: [true]) == [0, 2]
+  expect layout.neighbors(2, wraps: [true]) == [0, 1]
+}
+
+test "a periodic cube's opposite corners meet" {
+  layout = bisect.divide(Region<3> { low: [0; 3], high: [100; 3] }, [], [1; 64])
+  expect layout.neighbors(0, wraps: [true; 3]) == [1, 2, 4, 9, 18, 36]
+
+  around = layout.neighbors(0, :anywhere, [true; 3])
+  expect around.size == 26 and around.last() == 63
+}
