@@ -212,7 +212,7 @@ fn positions_in<n>(region: Region<n>) -> List<[Int; n]> {
   positions
 }
 
-fn expect_same<n>(layout: Layout<n>, model: Tree, box: Region<n>) {
+fn expect_same<n>(layout: Layout<n>, model: Tree, box: Region<n>, edit rng: random.Rng) {
   cells = layout.cells()
   positions = positions_in(box)
   expect cells.sum(cell => positions_in(cell).size) == positions.size
@@ -222,15 +222,32 @@ fn expect_same<n>(layout: Layout<n>, model: Tree, box: Region<n>) {
     }
   }
 
-  var across_faces = cells.map(_ => Set<Int>()), anywhere = cells.map(_ => Set<Int>())
-  steps = positions_in(Region<n> { low: [-1; n], high: [2; n] })
   for at in positions {
     owner = owner_of(model, at)
     expect layout.owner(at) == owner and cells[owner].contains(at)
     expect layout.capacities[owner] > 0
+  }
+
+  var wraps = [false; n]
+  expect_same_neighbors(layout, model, box, wraps)
+  for edit does_wrap in wraps { does_wrap = rng.below(3) > 0 }
+  expect_same_neighbors(layout, model, box, wraps)
+}
+
+// Takes every step from every position. A step off an edge that wraps arrives at the opposite one.
+fn expect_same_neighbors<n>(layout: Layout<n>, model: Tree, box: Region<n>, wraps: [Bool; n]) {
+  var across_faces = layout.capacities.map(_ => Set<Int>()), anywhere = copy across_faces
+  steps = positions_in(Region<n> { low: [-1; n], high: [2; n] })
+  for at in positions_in(box) {
+    owner = owner_of(model, at)
     for step in steps {
       var next = copy at
-      for axis in 0..n { next[axis] += step[axis] }
+      for axis in 0..n {
+        next[axis] += step[axis]
+        (low, high) = (box.low[axis], box.high[axis])
+        if wraps[axis] { next[axis] = low + (next[axis] - low).floor_mod(high - low) }
+      }
+
       other = owner_of(model, next)
       if other == owner or not box.contains(next) { continue }
       anywhere[owner].add(other)
@@ -238,9 +255,9 @@ fn expect_same<n>(layout: Layout<n>, model: Tree, box: Region<n>) {
     }
   }
 
-  for worker in 0..cells.size {
-    expect layout.neighbors(worker) == across_faces[worker].keys().sorted()
-    expect layout.neighbors(worker, :anywhere) == anywhere[worker].keys().sorted()
+  for worker in 0..layout.capacities.size {
+    expect layout.neighbors(worker, :face, wraps) == across_faces[worker].keys().sorted()
+    expect layout.neighbors(worker, :anywhere, wraps) == anywhere[worker].keys().sorted()
   }
 }
 
@@ -302,7 +319,7 @@ fn follow_model<n>(longest_side: Int, edit rng: random.Rng) {
   var points = List.filled_by(rng.below(30), _ => scattered(box, edit rng))
   var layout = bisect.divide(box, points, capacities), model = fresh(box, points, capacities, 0)
   var owners = layout.owners(points), longest_list = capacities.size
-  expect_same(layout, model, box)
+  expect_same(layout, model, box, edit rng)
 
   for round in 0..10 {
     expect owners == points.map(point => owner_of(model, point.at))
@@ -347,7 +364,7 @@ fn follow_model<n>(longest_side: Int, edit rng: random.Rng) {
     expect migrations == expected.filter(move => move.from != move.to)
     expect layout.capacities == capacities and layout.cells().size == capacities.size
     expect layout.owners(points) == owners and layout.reassign(points, edit owners) == []
-    expect_same(layout, model, box)
+    expect_same(layout, model, box, edit rng)
 
     // Cuts don't dither, and nobody is given work that they have no capacity for.
     cells = layout.cells()

@@ -1,5 +1,5 @@
 // Neighbors across edges that wrap around.
-import bisect { Layout, Point, Region, Worker }
+import bisect { Contact, Layout, Point, Region, Worker }
 
 const only_x = [true, false]
 const only_y = [false, true]
@@ -75,4 +75,35 @@ test "a periodic cube's opposite corners meet" {
 
   around = layout.neighbors(0, :anywhere, [true; 3])
   expect around.size == 26 and around.last() == 63
+}
+
+test "a worker isn't its own neighbor, and one that it meets twice is listed once" {
+  contact = each(Contact.all)
+  strip = Region<2> { low: [0, 0], high: [each(2, 100), 1] }
+  expect bisect.divide(strip, [], [1]).neighbors(0, contact, both) == []
+  expect bisect.divide(strip, [], [1, 1]).neighbors(0, contact, both) == [1]
+}
+
+test "an empty cell on a joined edge has no neighbors, and doesn't keep others apart" {
+  contact = each(Contact.all)
+  layout = bisect.divide(Region<1> { low: [0], high: [30] }, [], [0, 1, 1, 1, 0])
+  expect layout.neighbors(each(0, 4), contact, [true]) == []
+  expect layout.neighbors(1, contact, [true]) == [2, 3]
+}
+
+test "a box as large as an Int wraps" {
+  everywhere = Region<2> { low: [Int.min_value(); 2], high: [Int.max_value(); 2] }
+  layout = bisect.divide(everywhere, [], [1; 16])
+  around = layout.neighbors(each(0..16), :anywhere, both)
+  expect around.size == 8 and layout.neighbors(0, wraps: both).size == 4
+}
+
+// Trying each way across the joined edges in turn would take 3^40 tries.
+test "forty axes can wrap at once" {
+  var box = Region<40> { low: [0; 40], high: [1; 40] }
+  box.high[38] = 100
+  box.high[39] = 100
+  layout = bisect.divide(box, [], [1; 16])
+  expect layout.neighbors(0, :face, [true; 40]) == [1, 2, 5, 10]
+  expect layout.neighbors(0, :anywhere, [true; 40]) == [1, 2, 3, 5, 7, 10, 11, 15]
 }
