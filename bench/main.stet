@@ -30,6 +30,10 @@ fn run(point_count: Size, worker_count: Size) {
   var layout = timed("divide", () => bisect.divide(box, points, capacities))
   var owners = timed("owners", () => layout.owners(points))
   links = timed("neighbors", () => List.filled_by(worker_count, worker => layout.neighbors(worker)))
+  wrapped = timed("neighbors with both axes wrapping", () => {
+    List.filled_by(worker_count, worker => layout.neighbors(worker, wraps: [true, true]))
+  })
+
   still = timed("rebalance at rest", () => layout.rebalance(points, edit owners))
 
   for edit point in points {
@@ -39,6 +43,7 @@ fn run(point_count: Size, worker_count: Size) {
   moved = timed("rebalance after a drift", () => layout.rebalance(points, edit owners))
 
   Console.print("{links.sum(neighbors => neighbors.size) / 2} pairs of neighbors")
+  Console.print("{wrapped.sum(neighbors => neighbors.size) / 2} pairs with wrapping")
   Console.print("{still.size} migrations at rest, and {moved.size} after the drift")
 
   changes = [
