@@ -68,7 +68,7 @@ pub fn split<n>(region: Region<n>, cut: Cut<n>) -> (Region<n>, Region<n>) {
   (below, above)
 }
 
-// Whether two regions of a box overlap or are in contact. An empty one touches nothing.
+// Whether two regions overlap or are in contact. An empty one touches nothing.
 pub fn touches<n>(a: Region<n>, b: Region<n>, contact: Contact, wrapping: Wrapping<n>) -> Bool {
   // They touch exactly when one step can lead from a position in one to a position in the other.
   claim every from: [Int; n] {
@@ -77,10 +77,10 @@ pub fn touches<n>(a: Region<n>, b: Region<n>, contact: Contact, wrapping: Wrappi
     }
   }
 
-  claim if result and is_part_of(a, wrapping.box) and is_part_of(b, wrapping.box) {
-    a.contains(facing(a, b))
-      and b.contains(facing(b, a))
-      and is_step(facing(a, b), facing(b, a), contact, wrapping)
+  claim if result {
+    a.contains(facing(a, b, wrapping.box))
+      and b.contains(facing(b, a, wrapping.box))
+      and is_step(facing(a, b, wrapping.box), facing(b, a, wrapping.box), contact, wrapping)
   }
 
   if a.is_empty() or b.is_empty() or are_apart(a, b, wrapping) { return false }
@@ -106,14 +106,14 @@ fn are_apart<n>(a: Region<n>, b: Region<n>, wrapping: Wrapping<n>) -> Bool {
   }
 }
 
-// Whether an axis wraps, and two regions reach opposite edges of the box on it.
+// Whether an axis wraps, and one region has the box's first position on it and the other its last.
 fn Wrapping.joins<n>(self, a: Region<n>, b: Region<n>, axis: Size) -> Bool {
   require axis < n
 
   (low, high) = (@box.low[axis], @box.high[axis])
   @wraps[axis]
-    and ((a.low[axis] <= low and high <= b.high[axis])
-      or (b.low[axis] <= low and high <= a.high[axis]))
+    and ((a.low[axis] <= low < a.high[axis] and b.low[axis] < high <= b.high[axis])
+      or (b.low[axis] <= low < b.high[axis] and a.low[axis] < high <= a.high[axis]))
 }
 
 // Both corners are within the whole or on its edge, and high is never below low.
@@ -137,42 +137,53 @@ pub spec fn is_longest<n>(region: Region<n>, axis: Int) -> Bool {
   }
 }
 
-// A step goes at most one position along each axis, where the box's first position comes after its
-// last if the axis wraps. Across a face, it goes along one axis only.
+// A step goes at most one position along each axis. Across a face, it goes along one axis only.
 spec fn is_step<n>(from: [Int; n], to: [Int; n], contact: Contact, wrapping: Wrapping<n>) -> Bool {
   (every axis in 0..n {
     -1 <= to[axis] - from[axis] <= 1
-      or (wrapping.wraps[axis]
-        and min(from[axis], to[axis]) == wrapping.box.low[axis]
-        and max(from[axis], to[axis]) == wrapping.box.high[axis] - 1)
+      or wrapping.leads_around(from, to, axis)
+      or wrapping.leads_around(to, from, axis)
   })
     and (contact is :anywhere or any along in 0..n {
       every axis in 0..n { axis == along or from[axis] == to[axis] }
     })
 }
 
+// On an axis that wraps, the box's first position comes after its last.
+spec fn Wrapping.leads_around<n>(self, from: [Int; n], to: [Int; n], axis: Int) -> Bool {
+  require 0 <= axis < n
+
+  @wraps[axis] and from[axis] == @box.high[axis] - 1 and to[axis] == @box.low[axis]
+}
+
 // A position in a region from which a step leads to another region, if they touch.
-spec fn facing<n>(region: Region<n>, other: Region<n>) -> [Int; n] {
+spec fn facing<n>(region: Region<n>, other: Region<n>, box: Region<n>) -> [Int; n] {
   opaque
 
-  claim every axis in 0..n { result[axis] == facing_on(region, other, axis) }
+  claim every axis in 0..n { result[axis] == facing_on(region, other, box, axis) }
 
   var at = region.low
   for axis in 0..n {
-    invariant every done in 0..axis { at[done] == facing_on(region, other, done) }
+    invariant every done in 0..axis { at[done] == facing_on(region, other, box, done) }
 
-    at[axis] = facing_on(region, other, axis)
+    at[axis] = facing_on(region, other, box, axis)
   }
 
   at
 }
 
-// Where there's a gap, the step has to go the other way around, so it starts at the far end.
-spec fn facing_on<n>(region: Region<n>, other: Region<n>, axis: Int) -> Int {
+// Where there's a gap, the step has to go the other way around, so it starts at an edge of the box.
+spec fn facing_on<n>(region: Region<n>, other: Region<n>, box: Region<n>, axis: Int) -> Int {
   require 0 <= axis < n
 
-  (first, last) = (region.low[axis], max(region.low[axis], region.high[axis] - 1))
-  if region.high[axis] < other.low[axis] { return first }
-  if other.high[axis] < first { return last }
-  max(first, min(other.low[axis], last))
+  (low, high) = (region.low[axis], region.high[axis])
+  goal = if other.low[axis] <= high and low <= other.high[axis] {
+    other.low[axis]
+  } else if low <= box.low[axis] < high {
+    box.low[axis]
+  } else {
+    box.high[axis] - 1
+  }
+
+  max(low, min(goal, high - 1))
 }
