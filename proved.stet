@@ -1,8 +1,8 @@
 // A generic function is proved for the sizes that the package calls it with. These calls have
 // everything proved in one to four dimensions.
 import ./balance { Shares }
-import ./bisect { Capacity, Layout, Percent, Point, Region, Worker }
-import ./space { Cut }
+import ./bisect { Capacity, Contact, Layout, Percent, Point, Region, Worker }
+import ./space { Cut, Wrapping }
 import ./tree
 
 pub fn use_1d(box: Region<1>, points: [Point<1>], capacities: [Capacity]) {
@@ -32,6 +32,9 @@ pub fn use_everything<n>(box: Region<n>, points: [Point<n>], capacities: [Capaci
   _ = layout.change_workers(capacities, points, edit owners)
   _ = rebalancing_again_changes_nothing(edit layout, points, edit owners, 5)
   _ = same_capacities_just_rebalance(layout, points, owners, 5, box.low)
+  _ = neighbors_are_mutual(layout, 0, 0, :face, [true; n])
+  _ = wrapping_takes_no_neighbor_away(layout, 0, 0, :face, [false; n], [true; n])
+  _ = owners_across_a_joined_edge_meet(layout, box.low, 0, :face, [true; n])
 
   // Any arguments will do, since a lemma is proved for all of them.
   spec cut = Cut<n> { axis: 0, position: 0 }
@@ -76,6 +79,70 @@ pub fn same_capacities_just_rebalance<n>(
   }
 
   changed.owner(at) == rebalanced.owner(at)
+}
+
+// If one worker is listed as another's neighbor, the second is listed as the first's.
+pub fn neighbors_are_mutual<n>(
+  layout: Layout<n>,
+  one: Worker,
+  other: Worker,
+  contact: Contact,
+  wraps: [Bool; n],
+) -> Bool {
+  require one < layout.capacities.size, other < layout.capacities.size
+  claim result
+
+  if not layout.neighbors(one, contact, wraps).has(other) { return true }
+  spec wrapping = Wrapping { box: layout.box, wraps }
+  proof space.touching_is_mutual(layout.cell(other), layout.cell(one), contact, wrapping)
+  layout.neighbors(other, contact, wraps).has(one)
+}
+
+// A worker keeps all its neighbors when more axes wrap.
+pub fn wrapping_takes_no_neighbor_away<n>(
+  layout: Layout<n>,
+  worker: Worker,
+  other: Worker,
+  contact: Contact,
+  fewer: [Bool; n],
+  more: [Bool; n],
+) -> Bool {
+  require worker < layout.capacities.size, every axis in 0..n { more[axis] or not fewer[axis] }
+  claim result
+
+  if not layout.neighbors(worker, contact, fewer).has(other) { return true }
+  proof space.touching_lasts(
+    layout.cell(other),
+    layout.cell(worker),
+    contact,
+    Wrapping { box: layout.box, wraps: fewer },
+    Wrapping { box: layout.box, wraps: more },
+  )
+  layout.neighbors(worker, contact, more).has(other)
+}
+
+// A point that leaves by the high edge and comes back by the low one never lands with a stranger.
+// The claim doesn't use the definition of a step, so it would catch a mistake in that.
+pub fn owners_across_a_joined_edge_meet<n>(
+  layout: Layout<n>,
+  at: [Int; n],
+  axis: Size,
+  contact: Contact,
+  wraps: [Bool; n],
+) -> Bool {
+  require layout.box.contains(at), axis < n, wraps[axis]
+  claim result
+
+  var last = at, first = at
+  last[axis] = layout.box.high[axis] - 1
+  first[axis] = layout.box.low[axis]
+  from = layout.owner(last) else return false
+  to = layout.owner(first) else return false
+  spec wrapping = Wrapping { box: layout.box, wraps }
+  prove space.is_step(first, last, contact, wrapping)
+  prove layout.cell(to).contains(first) and layout.cell(from).contains(last)
+  prove space.touches(layout.cell(to), layout.cell(from), contact, wrapping)
+  from == to or layout.neighbors(from, contact, wraps).has(to)
 }
 
 // A cut that follows the rule for rebalancing only moves if that makes its busier side less busy.

@@ -107,13 +107,44 @@ fn are_apart<n>(a: Region<n>, b: Region<n>, wrapping: Wrapping<n>) -> Bool {
 }
 
 // Whether an axis wraps, and one region has the box's first position on it and the other its last.
-fn Wrapping.joins<n>(self, a: Region<n>, b: Region<n>, axis: Size) -> Bool {
+// This is `pub` so that the prover doesn't list its generic form as unused code that it can't read.
+pub fn Wrapping.joins<n>(self, a: Region<n>, b: Region<n>, axis: Size) -> Bool {
   require axis < n
 
   (low, high) = (@box.low[axis], @box.high[axis])
   @wraps[axis]
     and ((a.low[axis] <= low < a.high[axis] and b.low[axis] < high <= b.high[axis])
       or (b.low[axis] <= low < b.high[axis] and a.low[axis] < high <= a.high[axis]))
+}
+
+// A step is still a step when more axes wrap.
+pub proof fn touching_lasts<n>(
+  a: Region<n>,
+  b: Region<n>,
+  contact: Contact,
+  fewer: Wrapping<n>,
+  more: Wrapping<n>,
+) {
+  require more.box == fewer.box, every axis in 0..n { more.wraps[axis] or not fewer.wraps[axis] }
+  claim if touches(a, b, contact, fewer) { touches(a, b, contact, more) }
+
+  if touches(a, b, contact, fewer) {
+    prove is_step(facing(a, b, fewer.box), facing(b, a, fewer.box), contact, more)
+  }
+}
+
+// A step can be taken backward.
+pub proof fn touching_is_mutual<n>(
+  a: Region<n>,
+  b: Region<n>,
+  contact: Contact,
+  wrapping: Wrapping<n>,
+) {
+  claim if touches(a, b, contact, wrapping) { touches(b, a, contact, wrapping) }
+
+  if touches(a, b, contact, wrapping) {
+    prove is_step(facing(b, a, wrapping.box), facing(a, b, wrapping.box), contact, wrapping)
+  }
 }
 
 // Both corners are within the whole or on its edge, and high is never below low.
@@ -138,7 +169,12 @@ pub spec fn is_longest<n>(region: Region<n>, axis: Int) -> Bool {
 }
 
 // A step goes at most one position along each axis. Across a face, it goes along one axis only.
-spec fn is_step<n>(from: [Int; n], to: [Int; n], contact: Contact, wrapping: Wrapping<n>) -> Bool {
+pub spec fn is_step<n>(
+  from: [Int; n],
+  to: [Int; n],
+  contact: Contact,
+  wrapping: Wrapping<n>,
+) -> Bool {
   (every axis in 0..n {
     -1 <= to[axis] - from[axis] <= 1
       or wrapping.leads_around(from, to, axis)
