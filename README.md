@@ -52,7 +52,7 @@ The `2` is the number of dimensions, and can be any number from 1 up. Workers an
 |-|-|
 | `divide(box, points, capacities)` | Makes fresh cuts, and returns a `Layout`. |
 | `layout.cell(worker)`, `layout.cells()` | Returns cells, as `Region`s. A cell can be empty, which `is_empty()` tells. |
-| `layout.neighbors(worker)` | Lists the workers whose cells share a face with this one's. Pass `:anywhere` to count edges and corners too. |
+| `layout.neighbors(worker)` | Lists the workers whose cells share a face with this one's. Pass `:anywhere` to count edges and corners too, and `wraps` if the box wraps around. |
 | `layout.owner(at)`, `layout.owners(points)` | Finds the owner of one position, or of every point. |
 | `layout.rebalance(points, edit owners, tolerance: 5)` | Moves the unbalanced cuts, updates `owners`, and returns a `Migration` for each point whose owner changed. |
 | `layout.reassign(points, edit owners)` | The same, but moves no cut. |
@@ -69,6 +69,23 @@ A call fails with a `Problem` if the box is empty, a point is outside it, no wor
 - **Cuts keep their axes,** so cells can grow thin after a long drift. To start afresh, call `divide` again, and then `reassign` on the new layout to get the migrations.
 
 Dividing and rebalancing take time in proportion to (points + workers) × log(workers), and one temporary copy of the points. With a million points and 1,024 workers, each took about 0.1 s on one core (bench/main.stet).
+
+## Edges that wrap around
+A world map joins at the date line, and a periodic box joins on every axis. Give `neighbors` one Bool for each axis, to say whether it wraps. By default none does.
+
+```stet
+test "a world map joins at the date line" {
+  // From west to east, the south has workers 0, 2, 4 and 6, and the north has 1, 3, 5 and 7.
+  world = bisect.divide(Region<2> { low: [-180, -90], high: [180, 90] }, [], [1; 8])
+  expect world.neighbors(0) == [1, 2]
+  expect world.neighbors(0, wraps: [true, false]) == [1, 2, 6]
+  expect world.neighbors(0, :anywhere, wraps: [true, false]) == [1, 2, 3, 6, 7]
+}
+```
+
+On an axis that wraps, the box's high edge is joined to its low edge, and both kinds of contact work there as they do inside the box. With `:anywhere`, that includes meeting across several joined edges at once, as the box's opposite corners do. A worker is never its own neighbor, even if its cell reaches both edges.
+
+The layout doesn't remember the wrapping, and a point outside the box is still refused, so wrap your own positions. Listing the neighbors of all of 100,000 workers in two dimensions took about 0.1 s, with or without wrapping.
 
 ## Changing the workers
 `change_workers` keeps the cuts that it can, so one worker joining 64 moves about 5% of the points, where dividing afresh moves about 90%. Workers keep their numbers. The new list may be longer or shorter, and the layout has one cell for each entry. A worker is *active* if it's listed with a capacity above 0, so to drain one, set its capacity to 0. These steps happen in order, with the new capacities:
@@ -94,7 +111,8 @@ For one to four dimensions, and after any series of changes to the workers:
 - With unchanged capacities, a change gives every position the owner that a rebalance would.
 - No worker is more than log2(k) cuts deep, rounded up, where k is the length of the longest list of capacities that the layout has had.
 - A worker with a capacity of 0 has an empty cell, however the cuts move, so no call gives it a point.
-- Two workers are neighbors exactly when one step can lead from one's cell to the other's. Each is listed once, in order.
+- Two workers are neighbors exactly when one step can lead from one's cell to the other's, inside the box or across the joined edges of the axes that wrap. Each is listed once, in order.
+- If one worker is listed as another's neighbor, the second is listed as the first's, given the same contact and wrapping. Wrapping more axes never takes a neighbor away.
 - `divide`, `owners`, `rebalance`, `reassign` and `change_workers` accept all valid input. A refused call changes nothing, and its input really has the `Problem` that it fails with.
 - Every call ends, and none overflows or panics, apart from the caller's bugs above.
 
@@ -110,7 +128,8 @@ The caller's bugs: a negative weight, capacity or tolerance, and a worker that d
 - Which of several longest sides `divide` picks, and which of two positions that share the weight and the space equally well.
 - That each worker ends up near its share of a whole crowd, if no two points have the same coordinate on an axis. The proofs are about one cut at a time.
 - Which leaver a joiner replaces, and which cell it shares if there's none.
-- How many points a change moves, and how long it takes (test/many_workers.sh).
+- How many points a change moves, and how long it takes to make one or to list every worker's neighbors (test/many_workers.sh).
+- That no axis wraps if you leave out `wraps`.
 - The wording of each `Problem`.
 
-The tests also compare cells, owners, neighbors and migrations with a slow model that tries every position and adds joiners one at a time, and use coordinates, weights and capacities as large as an Int. test/importer.sh releases and runs the example above. slow/strict_importer.sh, which is run by hand, does the same for a program that says `must not panic`.
+The tests also compare cells, owners, neighbors and migrations with a slow model that tries every position and adds joiners one at a time, and use coordinates, weights and capacities as large as an Int. test/importer.sh releases and runs the examples above. slow/strict_importer.sh, which is run by hand, does the same for a program that says `must not panic`.

@@ -29,6 +29,7 @@ fn follows_a_swap<n>() -> Bool fails bisect.Problem {
     and layout.neighbors(0) == [1]
     and layout.change_workers([0, 1, 1], [near, far], edit owners).size == 1
     and layout.neighbors(2) == [1]
+    and layout.neighbors(2, :anywhere, [true; n]) == [1]
 }
 
 fn main() -> u8 {

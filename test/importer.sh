@@ -11,8 +11,8 @@ stet new . tool empty > /dev/null
 stet add "$package" local/bisect > added.txt 2>&1 || { cat added.txt; exit 1; }
 if grep -E "unproved guard|may not terminate" added.txt; then exit 1; fi
 
-# The README's example prints what the README says.
-block() { sed -n "/^\`\`\`$1\$/,/^\`\`\`\$/p" "$package/README.md" | sed '1d;$d'; }
+# The README's program prints what the README says, and the release runs the README's test.
+block() { sed -n "/^\`\`\`$1\$/,/^\`\`\`\$/p" "$package/README.md" | sed '/^```/d'; }
 block stet > src/main.stet
 stet release
 out/main > printed.txt
