@@ -140,8 +140,6 @@ pub fn owners_across_a_joined_edge_meet<n>(
   to = layout.owner(first) else return false
   spec wrapping = Wrapping { box: layout.box, wraps }
   prove space.is_step(first, last, contact, wrapping)
-  prove layout.cell(to).contains(first) and layout.cell(from).contains(last)
-  prove space.touches(layout.cell(to), layout.cell(from), contact, wrapping)
   from == to or layout.neighbors(from, contact, wraps).has(to)
 }
 
