@@ -43,7 +43,7 @@ worker 2 takes over point 2 from worker 0
 
 `stet run demo/main.stet` draws the cells as two flocks cross a field.
 
-Releasing your program takes about ten seconds longer the first time, while Stet proves that the package can't panic in your number of dimensions. Unless your program says `must not panic`, its report still counts up to seven places where the package "can panic". Those are the same in any number of dimensions, so they're proved here and not again in your release.
+Releasing your program takes about ten seconds longer the first time, while Stet proves that the package can't panic in your number of dimensions. Unless your program says `must not panic`, its report still counts up to eight places where the package "can panic". Those are the same in any number of dimensions, so they're proved here and not again in your release.
 
 ## Calls
 The `2` is the number of dimensions, and can be any number from 1 up. Workers and points are known by their positions in your lists.
@@ -103,20 +103,22 @@ With a million points, a change took up to three times as long as dividing, even
 For one to four dimensions, and after any series of changes to the workers:
 - Every position in the box has one owner, and is in that worker's cell and no other. No cell has a position outside the box.
 - Every cell, even an empty one, has its corners in the box or on its edge, and `high` is never below `low`. The lengths, areas or volumes of all the cells add up to the box's.
-- Each fresh cut crosses the longest side of its region, and no position on that axis leaves its busier side less busy. If several tie, as they all do where there's no weight, and both sides have capacity, it leaves each some room if it can, and comes as near as that allows to dividing the side by capacity.
-- Rebalancing leaves each balanced cut where it is, and puts every other at the nearest of the best positions on its axis. A cut moves only if that makes its busier side less busy than leaving it would, with the points that it has once the cuts around it have moved. Rebalancing again with the same points and tolerance changes nothing.
-- If any position on a cut's axis has both sides within some tolerance, so does every best position.
+- Each fresh cut crosses the longest side of its region, and no position on that axis leaves its busier side less busy.
+- If several positions are best, as they all are where there's no weight, a fresh cut takes the one nearest to dividing the length by capacity, preferring any that leaves both sides some room. This applies when both sides have capacity.
+- Rebalancing leaves each balanced cut where it is, and puts every other at the nearest of the best positions on its axis. A cut moves only if that makes its busier side less busy. Outer cuts move first, and each inner cut is judged by the points that it has then.
+- After a rebalance, each cut is within the tolerance, unless no position on its axis is. Rebalancing again with the same points and tolerance changes nothing.
 - After `rebalance`, `reassign` or `change_workers`, `owners` is right for every point, and the migrations are exactly its changes, each once and in order.
-- Until its last step, a change passes no position between two workers that both stay active, and each cut is either an old one that hasn't moved or a fresh one. The last step follows the rules for rebalancing.
-- With unchanged capacities, a change gives every position the owner that a rebalance would.
+- `change_workers` ends with an ordinary rebalance. Until then, no cut moves, and no position passes between two workers that both stay active. Each new cut is a fresh cut between just two workers, so it doesn't allow for those who join later in the same call.
+- With unchanged capacities, `change_workers` gives every position the owner that a rebalance would.
 - No worker is more than log2(k) cuts deep, rounded up, where k is the length of the longest list of capacities that the layout has had.
 - A worker with a capacity of 0 has an empty cell, however the cuts move, so no call gives it a point.
-- Two workers are neighbors exactly when one step can lead from one's cell to the other's, inside the box or across the joined edges of the axes that wrap. Each is listed once, in order.
+- Two workers are neighbors exactly when their cells share a face, or with `:anywhere`, touch at all. That counts inside the box and across the joined edges of the axes that wrap, and an empty cell touches nothing. Each neighbor is listed once, in order.
 - If one worker is listed as another's neighbor, the second is listed as the first's, given the same contact and wrapping. Wrapping more axes never takes a neighbor away.
 - `divide`, `owners`, `rebalance`, `reassign` and `change_workers` accept all valid input. A refused call changes nothing, and its input really has the `Problem` that it fails with.
 - Every call ends, and none overflows or panics, apart from the caller's bugs above.
 
 Where the proofs stop:
+- They cover the balance of one cut at a time, and not a worker's whole load. Even when every cut is within 5%, one of 1,024 workers can be about 60% over its share.
 - They don't cover running out of memory, or how long a call takes.
 - They go by `Region.contains` for what's inside a box or a cell. That one line is only tested.
 - With five or more dimensions, your own release proves that the package doesn't panic, and `must not panic` in your program accepts it. To rely on another rule there, claim it on a function of yours that calls the package.
@@ -125,11 +127,12 @@ Where the proofs stop:
 The caller's bugs: a negative weight, capacity or tolerance, and a worker that doesn't exist.
 
 ## What's only tested
-- Which of several longest sides `divide` picks, and which of two positions that share the weight and the space equally well.
-- That each worker ends up near its share of a whole crowd, if no two points have the same coordinate on an axis. The proofs are about one cut at a time.
+- That `divide` puts the first half of a region's workers below its cut.
+- Which of several longest sides a fresh cut crosses, and which it takes of two positions that share the weight and the space equally well.
+- That each worker ends up near its share of a whole crowd after `divide`, or after a rebalance with a tolerance of 0, if no two points have the same coordinate on an axis.
 - Which leaver a joiner replaces, and which cell it shares if there's none.
 - How many points a change moves, and how long it takes to make one or to list every worker's neighbors (test/many_workers.sh).
-- That no axis wraps if you leave out `wraps`.
+- The defaults: a weight of 1, a tolerance of 5, contact across a face, and no wrapping.
 - The wording of each `Problem`.
 
 The tests also compare cells, owners, neighbors and migrations with a slow model that tries every position and adds joiners one at a time, and use coordinates, weights and capacities as large as an Int. test/importer.sh releases and runs the examples above. slow/strict_importer.sh, which is run by hand, does the same for a program that says `must not panic`.
