@@ -1,0 +1,78 @@
+// A side of a cut is held to its share of its region's weight, and to its share of the whole box's.
+import bisect { Capacity, Layout, Migration, Percent, Point, Region, Weight }
+
+const line = Region<1> { low: [0], high: [100] }
+
+fn on_line(spots: [(Int, Weight)]) -> List<Point<1>> {
+  spots.map(((x, weight)) => Point<1> { at: [x], weight })
+}
+
+fn cuts(layout: Layout<1>) -> List<Int> { layout.cells()[1..].map(cell => cell.low[0]) }
+
+fn rebalance<n>(edit layout: Layout<n>, points: [Point<n>], tolerance: Percent) -> List<Migration> {
+  var owners = layout.owners(points)
+  layout.rebalance(points, edit owners, tolerance)
+}
+
+fn loads<n>(layout: Layout<n>, points: [Point<n>]) -> List<Int> {
+  var totals = layout.capacities.map(_ => 0)
+  for index, owner in layout.owners(points) { totals[owner] += points[index].weight }
+  totals
+}
+
+// The first half is 4% over its share, and the first quarter is 8% over.
+const lopsided = on_line([(10, 104), (20, 4), (30, 100), (60, 96), (90, 96)])
+
+test "a cut moves if a side is over its share of the whole box" {
+  tolerance = each(5, 7)
+  var layout = bisect.divide(line, [], [1; 4])
+  expect rebalance(edit layout, lopsided, tolerance) == [Migration { point: 1, from: 0, to: 1 }]
+  expect cuts(layout) == [20, 50, 75]
+  expect rebalance(edit layout, lopsided, tolerance) == [] and cuts(layout) == [20, 50, 75]
+}
+
+test "a change of workers holds each side to its share of the whole box too" {
+  var layout = bisect.divide(line, [], [1; 4]), owners = layout.owners(lopsided)
+  expect layout.change_workers([each(1, 3); 4], lopsided, edit owners)
+    == [Migration { point: 1, from: 0, to: 1 }]
+  expect cuts(layout) == [20, 50, 75]
+}
+
+test "a side may be over its share of the whole box by exactly the tolerance" {
+  (scale, capacity) = each((1, 1), (10.pow(16), 10.pow(18)))
+  var points = lopsided.map(point => Point { ..point, weight: point.weight * scale })
+  var layout = bisect.divide(line, [], [capacity; 4])
+  expect rebalance(edit layout, points, 8) == [] and cuts(layout) == [25, 50, 75]
+
+  points[0].weight += 1
+  _ = rebalance(edit layout, points, 8)
+  expect cuts(layout) == [20, 50, 75]
+}
+
+test "a cut moves if a side is over its share of its region alone" {
+  points = on_line([(10, 104), (30, 104), (60, 96), (70, 8), (90, 88)])
+  var layout = bisect.divide(line, [], [1; 4])
+  expect rebalance(edit layout, points, 5) == [Migration { point: 3, from: 2, to: 3 }]
+  expect cuts(layout) == [25, 50, 70]
+}
+
+test "a tolerance of 100 allows a worker twice its share" {
+  points = List.filled_by(10_000, index => Point<2> { at: [index / 100, index % 100] })
+  var layout = bisect.divide(Region<2> { low: [0, 0], high: [1000, 1000] }, [], [1; 16])
+  _ = rebalance(edit layout, points, 100)
+  expect loads(layout, points) == List.filled(8, 1250) + List.filled(8, 0)
+}
+
+test "the tolerance doesn't add up over ten levels of cuts" {
+  // The low side of every cut is 4.9% over its share of its region.
+  var by_cell: List<Int> = [1_000_000_000]
+  for _ in 0..10 {
+    by_cell = by_cell.flat_map(weight => [weight * 1049 / 2000, weight * 951 / 2000])
+  }
+
+  points = List.filled_by(102_400, x => Point<1> { at: [x], weight: by_cell[x / 100] })
+  var layout = bisect.divide(Region<1> { low: [0], high: [102_400] }, [], [1; 1024])
+  _ = rebalance(edit layout, points, 5)
+  totals = loads(layout, points)
+  expect (totals.max() else never) * 1024 * 100 <= totals.sum() * 105
+}
