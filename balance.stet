@@ -1,7 +1,7 @@
 // Where one cut belongs. Shares are compared by cross-multiplying in i128, so nothing is rounded.
 part proofs/balance
 
-import ./space { Cut, Point, Region }
+import ./space { Cut, Point, Region, Weight }
 import ./weights
 
 pub type Capacity = Int where it >= 0
@@ -9,6 +9,9 @@ pub type Percent = Int where it >= 0
 
 // The total capacity of the workers on each side of a cut.
 pub data Shares { below: Capacity, above: Capacity }
+
+// What every cut in a rebalance is held to: the tolerance, and the whole box's weight and capacity.
+pub data Allowance { tolerance: Percent, weight: Weight, capacity: Capacity }
 
 // Returns the position on an axis where the busier side has the least weight for its capacity. If
 // several tie, it's the one nearest to the preferred position.
@@ -195,7 +198,7 @@ spec fn disproportion<n>(
   distance((position - low) * (below + above), (high - low) * below)
 }
 
-// Each side has at most 100 + tolerance percent of its share.
+// Each side has at most 100 + tolerance percent of its share of the region's weight.
 pub spec fn is_within<n>(
   points: [Point<n>],
   cut: Cut<n>,
@@ -207,6 +210,40 @@ pub spec fn is_within<n>(
   weight = weights.weight_below(points, cut.axis, cut.position)
   100 * weight * (below + above) <= (100 + tolerance) * total * below
     and 100 * (total - weight) * (below + above) <= (100 + tolerance) * total * above
+}
+
+// Each side has at most 100 + tolerance percent of its share of the whole box's weight.
+pub spec fn is_within_whole<n>(
+  points: [Point<n>],
+  cut: Cut<n>,
+  below: Int,
+  above: Int,
+  allowance: Allowance,
+) -> Bool {
+  weight = weights.weight_below(points, cut.axis, cut.position)
+  allowance.covers(weight, below) and allowance.covers(weights.total_weight(points) - weight, above)
+}
+
+spec fn Allowance.covers(self, weight: Int, capacity: Int) -> Bool {
+  100 * weight * @capacity <= (100 + @tolerance) * @weight * capacity
+}
+
+// If any position on its axis is within the tolerance of either share, so is the cut.
+pub spec fn is_least_over<n>(
+  points: [Point<n>],
+  cut: Cut<n>,
+  below: Int,
+  above: Int,
+  allowance: Allowance,
+) -> Bool {
+  every other: Cut<n> {
+    if other.axis == cut.axis {
+      (is_within(points, cut, below, above, allowance.tolerance)
+          or not is_within(points, other, below, above, allowance.tolerance))
+        and (is_within_whole(points, cut, below, above, allowance)
+          or not is_within_whole(points, other, below, above, allowance))
+    }
+  }
 }
 
 spec fn distance(a: Int, b: Int) -> Int { max(a - b, b - a) }

@@ -6,7 +6,7 @@ pub module
 // Valid input never ends the caller's program, so every sum and index has to be proved.
 must not panic
 
-import ./balance
+import ./balance { Allowance }
 import ./reshape
 import ./roster { Member }
 import ./space { Wrapping }
@@ -223,6 +223,11 @@ pub fn Layout.rebalance<n>(
 
   spec by_place = roster.capacities_of(old @members)
   claim if succeeds { @is_rebalanced(old self, points, tolerance) }
+
+  // However deep a worker is, no cut leaves it overloaded if another position would do.
+  claim if succeeds {
+    tree.avoids_overload(@forks, points, by_place, allowance_for(points, @capacities, tolerance))
+  }
 
   // Cuts don't dither: once they've been rebalanced, the same points won't move them again.
   claim if succeeds { tree.are_settled(@forks, points, by_place, tolerance) }
@@ -452,6 +457,16 @@ spec fn Layout.part_of<n>(self, worker: Int) -> Region<n> {
 
   place = @places[worker] else return Region { low: @box.low, high: @box.low }
   tree.parts(@forks, @box)[place]
+}
+
+spec fn allowance_for<n>(
+  points: [Point<n>],
+  capacities: [Capacity],
+  tolerance: Percent,
+) -> Allowance {
+  require weights.total_weight(points) <= max_int, capacities.sum() <= max_int
+
+  Allowance { tolerance, weight: weights.total_weight(points), capacity: capacities.sum() }
 }
 
 // Every cut has followed the rule for rebalancing, and each worker has kept its place.

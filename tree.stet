@@ -3,7 +3,7 @@
 // it, and then those above it. So a subtree is a slice.
 part proofs/tree
 
-import ./balance { Capacity, Percent, Shares }
+import ./balance { Allowance, Capacity, Percent, Shares }
 import ./space { Contact, Cut, Point, Region, Wrapping }
 import ./weights { max_int, min_int }
 
@@ -451,6 +451,23 @@ pub spec fn is_shifted<n>(
   after.axis == before.axis
     and balance.is_best(points, after.axis, after.position, below, above)
     and balance.is_nearest(points, after.axis, after.position, below, above, before.position)
+}
+
+// Both sides of every cut are within the tolerance of their shares of the whole box, unless no
+// position on its axis would be. The same goes for their shares of the cut's own region.
+pub spec fn avoids_overload<n>(
+  forks: [Fork<n>],
+  points: [Point<n>],
+  capacities: [Capacity],
+  allowance: Allowance,
+) -> Bool {
+  if not is_tree(forks) or capacities.size != forks.size + 1 { return false }
+  if forks.size == 0 { return true }
+  Fork { cut, middle } = forks[0]
+  (lower, upper) = (capacities[..middle], capacities[middle..])
+  balance.is_least_over(points, cut, lower.sum(), upper.sum(), allowance)
+    and avoids_overload(forks[1..middle], points_below(points, cut), lower, allowance)
+    and avoids_overload(forks[middle..], points_above(points, cut), upper, allowance)
 }
 
 pub spec fn points_below<n>(points: [Point<n>], cut: Cut<n>) -> [Point<n>] {

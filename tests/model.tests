@@ -38,9 +38,9 @@ fn Task.best<n>(self, low: Int, high: Int, preferred: Int) -> Int {
   })[0]
 }
 
-fn Task.is_unbalanced<n>(self, position: Int, tolerance: Int) -> Bool {
-  capacity = @capacity_below + @capacity_above
-  allowed = weight_of(@points) * (100 + i128(tolerance))
+// Whether either side has too much of a weight that's shared among this much capacity.
+fn Task.is_over<n>(self, position: Int, weight: Int, capacity: Int, tolerance: Int) -> Bool {
+  allowed = weight * (100 + i128(tolerance))
   weight_of(@below(position)) * capacity * 100 > allowed * @capacity_below
     or weight_of(@above(position)) * capacity * 100 > allowed * @capacity_above
 }
@@ -103,18 +103,26 @@ fn shifted<n>(
   box: Region<n>,
   points: [Point<n>],
   capacities: [Capacity],
+  whole_weight: Int,
   tolerance: Int,
 ) -> Tree {
   :cut(node) = tree else return tree
   job = task(node, points, capacities)
-  position = if job.is_unbalanced(node.position, tolerance) {
+  is_unbalanced = job.is_over(node.position, whole_weight, capacities.sum(), tolerance)
+    or job.is_over(
+      node.position,
+      weight_of(points),
+      job.capacity_below + job.capacity_above,
+      tolerance,
+    )
+  position = if is_unbalanced {
     job.best(box.low[node.axis], box.high[node.axis], node.position)
   } else {
     node.position
   }
 
-  below = shifted(node.below, box, job.below(position), capacities, tolerance)
-  above = shifted(node.above, box, job.above(position), capacities, tolerance)
+  below = shifted(node.below, box, job.below(position), capacities, whole_weight, tolerance)
+  above = shifted(node.above, box, job.above(position), capacities, whole_weight, tolerance)
   :cut(Node { axis: node.axis, position, below, above })
 }
 
@@ -350,7 +358,7 @@ fn follow_model<n>(longest_side: Int, edit rng: random.Rng) {
       if rng.below(3) == 0 { tolerance = Int.max_value() }
     }
 
-    model = shifted(model, box, points, capacities, tolerance)
+    model = shifted(model, box, points, capacities, weight_of(points), tolerance)
     expected = List.filled_by(points.size, point => {
       Migration { point, from: owners[point], to: owner_of(model, points[point].at) }
     })
