@@ -16,16 +16,17 @@ None.
 10. No active worker is more than log2(k) cuts deep, rounded up, where k is the length of the longest list of capacities that the layout has had.
 11. If one worker is listed as another's neighbor, the second is listed as the first's, given the same contact and wrapping.
 12. Wrapping never takes a neighbor away. With no axis wrapping, only contact inside the box counts.
+13. After a rebalance, both sides of every cut are within the tolerance of both their shares, of the region and of the whole box, unless no position on its axis would be.
 
-These hold after any series of changes to the workers, and rules 4 and 5 cover a change as they do a rebalance. A worker is active if it's listed with a capacity above 0.
+These hold after any series of changes to the workers, and rules 4, 5 and 13 cover a change as they do a rebalance. A worker is active if it's listed with a capacity above 0.
 
 ## Other rules
 - A box's high edges are outside it, as a cell's are, and a point on one is refused.
 - A fresh cut always crosses the longest side, even if that can't separate a row of points.
 - The best positions on an axis are those where the busier side is least busy. Positions tie if their busier sides are equally busy, even if they split the weight differently.
 - A side with some capacity may get no weight, if that's best.
-- Each cut is judged alone, within its own region. Nothing is promised about the best layout overall.
-- A cut is unbalanced when one side is over its share of the region's weight by more than the tolerance, which applies to each cut. Too little work doesn't count, so a small worker can stay idle.
+- A cut's best positions depend on its own region alone. Nothing is promised about the best layout overall.
+- A cut is unbalanced when either side is more than the tolerance over its share of the region's weight, or over its share of the whole box's. That second share is the total weight, times the side's capacity, divided by all the workers' capacity. Both are compared exactly, and being exactly at the tolerance is balanced. Too little work doesn't count, so a small worker can stay idle.
 - A cell may be empty, even in a box with room for every worker.
 - If several sides are longest, the first axis is cut.
 - When an odd number of workers are divided, the extra one goes below the cut.

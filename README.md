@@ -65,7 +65,7 @@ A call fails with a `Problem` if the box is empty, a point is outside it, no wor
 ## How it cuts
 - **The best-balanced positions** on an axis are those where the busier side is least busy, and so finishes first. A side's busyness is its weight divided by its workers' total capacity, and it's compared exactly. Positions tie if their busier sides are equally busy, however they split the weight. A side with some capacity gets no weight if that's best. Each cut is judged alone, so nothing is promised about the best layout overall.
 - **A fresh cut** crosses the longest side of its region, and `divide` puts the first half of the region's workers below it and the rest above. It goes at a best-balanced position, and of several, the one nearest to dividing the side's length by capacity. Points with the same coordinate on that axis stay together, so a heavy point or a row of points can leave even the best cut uneven, and workers idle. A cell can be empty, even in a box with room for every worker.
-- **A cut is unbalanced** if one side is over its share by more than `tolerance` percent. Too little work doesn't count. An unbalanced cut moves along its axis to the nearest best position, or stays if it's already at one. Each cut is judged within its own region, so the slack can add up: eight workers are three cuts deep, and at 5% one of them can be 16% over.
+- **A cut is unbalanced** if either side is more than `tolerance` percent over its share of its region's weight, or over its share of the whole box's weight. Shares go by capacity, and being exactly at the tolerance is balanced. Too little work doesn't count. An unbalanced cut moves along its axis to the nearest best position, or stays if it's already at one. So a worker ends up within the tolerance of its share, however deep it is, unless no position of its innermost cut keeps both sides within it.
 - **Cuts keep their axes,** so cells can grow thin after a long drift. To start afresh, call `divide` again, and then `reassign` on the new layout to get the migrations.
 
 Dividing and rebalancing take time in proportion to (points + workers) × log(workers), and one temporary copy of the points. With a million points and 1,024 workers, each took about 0.1 s on one core (bench/main.stet).
@@ -106,7 +106,7 @@ For one to four dimensions, and after any series of changes to the workers:
 - Each fresh cut crosses the longest side of its region, and no position on that axis leaves its busier side less busy.
 - If several positions are best, as they all are where there's no weight, a fresh cut takes the one nearest to dividing the length by capacity, preferring any that leaves both sides some room. This applies when both sides have capacity.
 - Rebalancing leaves each balanced cut where it is, and puts every other at the nearest of the best positions on its axis. A cut moves only if that makes its busier side less busy. Outer cuts move first, and each inner cut is judged by the points that it has then.
-- After a rebalance, each cut is within the tolerance, unless no position on its axis is. Rebalancing again with the same points and tolerance changes nothing.
+- After `rebalance` or `change_workers`, both sides of every cut are within the tolerance of their shares of the whole box, unless no position on its axis would be. The same goes for their shares of the cut's region. Rebalancing again with the same points and tolerance changes nothing.
 - After `rebalance`, `reassign` or `change_workers`, `owners` is right for every point, and the migrations are exactly its changes, each once and in order.
 - `change_workers` ends with an ordinary rebalance. Until then, no cut moves, and no position passes between two workers that both stay active. Each new cut is a fresh cut between just two workers, so it doesn't allow for those who join later in the same call.
 - With unchanged capacities, `change_workers` gives every position the owner that a rebalance would.
@@ -118,7 +118,7 @@ For one to four dimensions, and after any series of changes to the workers:
 - Every call ends, and none overflows or panics, apart from the caller's bugs above.
 
 Where the proofs stop:
-- They cover the balance of one cut at a time, and not a worker's whole load. Even when every cut is within 5%, one of 1,024 workers can be about 60% over its share.
+- They don't limit a worker's load where a cut has no position within the tolerance. A heavy point or a row of points can cause that, and so can a region that's only just within the tolerance itself.
 - They don't cover running out of memory, or how long a call takes.
 - They go by `Region.contains` for what's inside a box or a cell. That one line is only tested.
 - With five or more dimensions, your own release proves that the package doesn't panic, and `must not panic` in your program accepts it. To rely on another rule there, claim it on a function of yours that calls the package.

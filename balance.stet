@@ -48,17 +48,34 @@ pub fn best_position<n>(points: [Point<n>], axis: Size, shares: Shares, preferre
   preferred.clamp(first, last)
 }
 
-// Whether neither side of a cut is over its share of the weight by more than the tolerance.
-pub fn is_balanced<n>(points: [Point<n>], cut: Cut<n>, shares: Shares, tolerance: Percent) -> Bool {
+// Whether neither side of a cut is more than the tolerance over its share of the region's weight,
+// or over its share of the whole box's.
+pub fn is_balanced<n>(
+  points: [Point<n>],
+  cut: Cut<n>,
+  shares: Shares,
+  allowance: Allowance,
+) -> Bool {
   proved require weights.are_in_range(points)
-  claim result == is_within(points, cut, shares.below, shares.above, tolerance)
+  claim result == is_within_both(points, cut, shares.below, shares.above, allowance)
 
   total = weights.add_up(points)
   prove weights.weight_below(points, cut.axis, cut.position) <= total
   weight_below = points.sum(point => if cut.has_below(point.at) { point.weight } else { 0 })
   excess = surplus(weight_below, total, shares)
-  is_at_most(excess, tolerance, i128(total) * shares.below)
-    and is_at_most(-excess, tolerance, i128(total) * shares.above)
+  is_at_most(excess, allowance.tolerance, i128(total) * shares.below)
+    and is_at_most(-excess, allowance.tolerance, i128(total) * shares.above)
+    and allowance.allows(weight_below, shares.below)
+    and allowance.allows(total - weight_below, shares.above)
+}
+
+// Whether a side with this weight and capacity is within the tolerance of its share of the whole.
+fn Allowance.allows(self, weight: Weight, capacity: Capacity) -> Bool {
+  claim result == @covers(weight, capacity)
+
+  // Both amounts are times the whole capacity.
+  share = i128(@weight) * capacity
+  is_at_most(i128(weight) * @capacity - share, @tolerance, share)
 }
 
 // Whether an amount is at most a percentage of a base. The base is divided first, so that the
@@ -198,6 +215,17 @@ spec fn disproportion<n>(
   distance((position - low) * (below + above), (high - low) * below)
 }
 
+pub spec fn is_within_both<n>(
+  points: [Point<n>],
+  cut: Cut<n>,
+  below: Int,
+  above: Int,
+  allowance: Allowance,
+) -> Bool {
+  is_within(points, cut, below, above, allowance.tolerance)
+    and is_within_whole(points, cut, below, above, allowance)
+}
+
 // Each side has at most 100 + tolerance percent of its share of the region's weight.
 pub spec fn is_within<n>(
   points: [Point<n>],
@@ -213,7 +241,7 @@ pub spec fn is_within<n>(
 }
 
 // Each side has at most 100 + tolerance percent of its share of the whole box's weight.
-pub spec fn is_within_whole<n>(
+spec fn is_within_whole<n>(
   points: [Point<n>],
   cut: Cut<n>,
   below: Int,

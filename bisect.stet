@@ -24,7 +24,8 @@ pub type Capacity = balance.Capacity
 // A worker is known by its position in the list of capacities.
 pub type Worker = Size
 
-// How far over its share one side of a cut may be before the cut is moved.
+// How far one side of a cut may be over its share, of its region or of the whole box, before the
+// cut is moved.
 pub type Percent = balance.Percent
 
 // A point that has changed hands. It's known by its position in the list of points.
@@ -221,17 +222,14 @@ pub fn Layout.rebalance<n>(
     @are_owners(owners, points) and are_the_changes(result, old owners, owners)
   }
 
-  spec by_place = roster.capacities_of(old @members)
   claim if succeeds { @is_rebalanced(old self, points, tolerance) }
 
   // However deep a worker is, no cut leaves it overloaded if another position would do.
-  claim if succeeds {
-    tree.avoids_overload(@forks, points, by_place, allowance_for(points, @capacities, tolerance))
-  }
+  claim if succeeds { @avoids_overload(points, tolerance) }
 
   // Cuts don't dither: once they've been rebalanced, the same points won't move them again.
-  claim if succeeds { tree.are_settled(@forks, points, by_place, tolerance) }
-  claim if tree.are_settled(old @forks, points, by_place, tolerance) { self == old self }
+  claim if succeeds { @is_settled(points, tolerance) }
+  claim if (old self).is_settled(points, tolerance) { self == old self }
 
   claim if fails problem {
     if problem is :wrong_owner_count {
@@ -248,8 +246,11 @@ pub fn Layout.rebalance<n>(
   check_points(@box, points)
   var scratch = copy points
   proof roster.roster_adds_up(@members, @capacities)
-  tree.shift(edit @forks, @levels, edit scratch, @members.map(member => member.capacity), tolerance)
-  proof tree.shifting_settles(old @forks, @forks, points, by_place, tolerance)
+  allowance = Allowance { tolerance, weight: weights.add_up(points), capacity: @capacities.sum() }
+  tree.shift(edit @forks, @levels, edit scratch, @members.map(member => member.capacity), allowance)
+  spec by_place = roster.capacities_of(@members)
+  proof tree.shifting_settles(old @forks, @forks, points, by_place, allowance)
+  proof tree.settling_avoids_overload(@forks, points, by_place, allowance)
   @migrate(points, edit owners)
 }
 
@@ -295,7 +296,7 @@ pub fn Layout.change_workers<n>(
   }
 
   claim if succeeds {
-    tree.are_settled(@forks, points, roster.capacities_of(@members), tolerance)
+    @is_settled(points, tolerance) and @avoids_overload(points, tolerance)
   }
 
   // With the same capacities, every position gets the owner that a rebalance would give it.
@@ -334,7 +335,7 @@ pub fn Layout.change_workers<n>(
       @forks,
       @members,
       points,
-      tolerance,
+      @allowance(points, tolerance) else never,
       at,
     )
   }
@@ -459,14 +460,11 @@ spec fn Layout.part_of<n>(self, worker: Int) -> Region<n> {
   tree.parts(@forks, @box)[place]
 }
 
-spec fn allowance_for<n>(
-  points: [Point<n>],
-  capacities: [Capacity],
-  tolerance: Percent,
-) -> Allowance {
-  require weights.total_weight(points) <= max_int, capacities.sum() <= max_int
-
-  Allowance { tolerance, weight: weights.total_weight(points), capacity: capacities.sum() }
+// What the cuts are held to, or none if the points weigh too much to be accepted.
+spec fn Layout.allowance<n>(self, points: [Point<n>], tolerance: Percent) -> Allowance? {
+  weight = weights.total_weight(points)
+  if weight > max_int { return none }
+  Allowance { tolerance, weight, capacity: @capacities.sum() }
 }
 
 // Every cut has followed the rule for rebalancing, and each worker has kept its place.
@@ -474,12 +472,23 @@ spec fn Layout.is_rebalanced<n>(
   self,
   before: Layout<n>,
   points: [Point<n>],
-  tolerance: Int,
+  tolerance: Percent,
 ) -> Bool {
   @box == before.box
     and @members == before.members
     and @levels == before.levels
-    and tree.are_shifted(before.forks, @forks, points, roster.capacities_of(@members), tolerance)
+    and before.allowance(points, tolerance) is some(allowance)
+    and tree.are_shifted(before.forks, @forks, points, roster.capacities_of(@members), allowance)
+}
+
+spec fn Layout.is_settled<n>(self, points: [Point<n>], tolerance: Percent) -> Bool {
+  @allowance(points, tolerance) is some(allowance)
+    and tree.are_settled(@forks, points, roster.capacities_of(@members), allowance)
+}
+
+spec fn Layout.avoids_overload<n>(self, points: [Point<n>], tolerance: Percent) -> Bool {
+  @allowance(points, tolerance) is some(allowance)
+    and tree.avoids_overload(@forks, points, roster.capacities_of(@members), allowance)
 }
 
 // A worker that stays active has only lost positions to joiners. Every cut is either an old one

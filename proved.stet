@@ -1,6 +1,6 @@
 // A generic function is proved for the sizes that the package calls it with. These calls have
 // everything proved in one to four dimensions.
-import ./balance { Shares }
+import ./balance { Allowance, Shares }
 import ./bisect { Capacity, Contact, Layout, Percent, Point, Region, Worker }
 import ./space { Cut, Wrapping }
 import ./tree
@@ -39,7 +39,10 @@ pub fn use_everything<n>(box: Region<n>, points: [Point<n>], capacities: [Capaci
   // Any arguments will do, since a lemma is proved for all of them.
   spec cut = Cut<n> { axis: 0, position: 0 }
   spec shares = Shares { below: 1, above: 1 }
-  proof moving_a_cut_helps(cut, cut, points, shares, 5)  // This is here to be proved for each n.
+  spec allowance = Allowance { tolerance: 5, weight: 1, capacity: 2 }
+
+  // It's here to be proved for each n.
+  proof moving_a_cut_helps(cut, cut, points, shares, allowance)
   proof best_cut_is_least_over(cut, cut, points, shares, 5)  // So is this.
 }
 
@@ -149,9 +152,9 @@ pub proof fn moving_a_cut_helps<n>(
   after: Cut<n>,
   points: [Point<n>],
   shares: Shares,
-  tolerance: Percent,
+  allowance: Allowance,
 ) {
-  claim if tree.is_shifted(before, after, points, shares.below, shares.above, tolerance) {
+  claim if tree.is_shifted(before, after, points, shares.below, shares.above, allowance) {
     after == before
       or balance.peak_busyness(points, after.axis, after.position, shares.below, shares.above)
         < balance.peak_busyness(points, before.axis, before.position, shares.below, shares.above)

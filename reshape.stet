@@ -1,7 +1,7 @@
 // Takes places out of the tree as workers leave, and adds places as they join.
 part proofs/reshape
 
-import ./balance { Capacity, Shares }
+import ./balance { Allowance, Capacity, Shares }
 import ./roster { Member }
 import ./space { Point, Region, Weight }
 import ./tree { Fork, Levels }

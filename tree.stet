@@ -3,7 +3,7 @@
 // it, and then those above it. So a subtree is a slice.
 part proofs/tree
 
-import ./balance { Allowance, Capacity, Percent, Shares }
+import ./balance { Allowance, Capacity, Shares }
 import ./space { Contact, Cut, Point, Region, Wrapping }
 import ./weights { max_int, min_int }
 
@@ -119,13 +119,13 @@ pub fn shift<n>(
   levels: Levels,
   edit points: [Point<n>],
   capacities: [Capacity],
-  tolerance: Percent,
+  allowance: Allowance,
 ) {
   require capacities.size == forks.size + 1
   proved require weights.are_in_range(points) and capacities.sum() <= max_int
   proved require fits(forks, levels)
   claim fits(forks, levels)
-  claim are_shifted(old forks, forks, old points, capacities, tolerance)
+  claim are_shifted(old forks, forks, old points, capacities, allowance)
   claim if shuts_out_idle(old forks, capacities) { shuts_out_idle(forks, capacities) }
   decreases levels
 
@@ -134,8 +134,7 @@ pub fn shift<n>(
   (lower, upper) = (capacities[..middle], capacities[middle..])
   shares = shares_of(lower, upper)
   cut = forks[0].cut
-  proof balance.far_cut_is_exact(points, cut, shares, tolerance)
-  if not balance.is_balanced(points, cut, shares, tolerance) {
+  if not balance.is_balanced(points, cut, shares, allowance) {
     forks[0].cut.position = balance.best_position(points, cut.axis, shares, cut.position)
   }
 
@@ -143,12 +142,13 @@ pub fn shift<n>(
   spec parted = points
   spec was = old forks
   spec root = forks[0]
-  prove is_shifted(cut, root.cut, old points, lower.sum(), upper.sum(), tolerance)
+  prove is_shifted(cut, root.cut, old points, lower.sum(), upper.sum(), allowance)
+  proof far_cut_stays(cut, root.cut, old points, shares, allowance)
   prove forks[1..middle] == was[1..middle]
-  shift(edit forks[1..middle], levels - 1, edit points[..count], lower, tolerance)
+  shift(edit forks[1..middle], levels - 1, edit points[..count], lower, allowance)
   spec shifted = forks[1..middle]
   prove forks[middle..] == was[middle..]
-  shift(edit forks[middle..], levels - 1, edit points[count..], upper, tolerance)
+  shift(edit forks[middle..], levels - 1, edit points[count..], upper, allowance)
 
   prove forks[0] == root and forks[1..middle] == shifted
   spec below = points_below(old points, forks[0].cut)
@@ -159,7 +159,7 @@ pub fn shift<n>(
     parted[..count],
     below,
     lower,
-    tolerance,
+    allowance,
   )
   proof shifted_in_any_order(
     was[middle..],
@@ -167,7 +167,7 @@ pub fn shift<n>(
     parted[count..],
     above,
     upper,
-    tolerance,
+    allowance,
   )
 }
 
@@ -408,7 +408,7 @@ pub spec fn are_shifted<n>(
   after: [Fork<n>],
   points: [Point<n>],
   capacities: [Capacity],
-  tolerance: Int,
+  allowance: Allowance,
 ) -> Bool {
   if after.size != before.size or capacities.size != before.size + 1 { return false }
   if before.size == 0 { return true }
@@ -416,15 +416,15 @@ pub spec fn are_shifted<n>(
   if not is_tree(before) or after[0].middle != middle { return false }
   cut = after[0].cut
   (lower, upper) = (capacities[..middle], capacities[middle..])
-  is_shifted(before[0].cut, cut, points, lower.sum(), upper.sum(), tolerance)
+  is_shifted(before[0].cut, cut, points, lower.sum(), upper.sum(), allowance)
     and are_shifted(
       before[1..middle],
       after[1..middle],
       points_below(points, cut),
       lower,
-      tolerance,
+      allowance,
     )
-    and are_shifted(before[middle..], after[middle..], points_above(points, cut), upper, tolerance)
+    and are_shifted(before[middle..], after[middle..], points_above(points, cut), upper, allowance)
 }
 
 // The rule for rebalancing leaves every cut where it is.
@@ -432,9 +432,9 @@ pub spec fn are_settled<n>(
   forks: [Fork<n>],
   points: [Point<n>],
   capacities: [Capacity],
-  tolerance: Int,
+  allowance: Allowance,
 ) -> Bool {
-  are_shifted(forks, forks, points, capacities, tolerance)
+  are_shifted(forks, forks, points, capacities, allowance)
 }
 
 // A balanced cut has stayed, and any other has gone to the nearest of the best positions on its
@@ -445,9 +445,9 @@ pub spec fn is_shifted<n>(
   points: [Point<n>],
   below: Int,
   above: Int,
-  tolerance: Int,
+  allowance: Allowance,
 ) -> Bool {
-  if balance.is_within(points, before, below, above, tolerance) { return after == before }
+  if balance.is_within_both(points, before, below, above, allowance) { return after == before }
   after.axis == before.axis
     and balance.is_best(points, after.axis, after.position, below, above)
     and balance.is_nearest(points, after.axis, after.position, below, above, before.position)

@@ -44,6 +44,72 @@ proof fn limit_scales(weight: Int, total: Int, own: Int, other: Int, tolerance: 
     == (100 * (weight * other) * (own + other) <= (100 + tolerance) * total * own * other)
 }
 
+pub proof fn best_is_least_over<n>(
+  points: [Point<n>],
+  cut: Cut<n>,
+  below: Int,
+  above: Int,
+  allowance: Allowance,
+) {
+  require below >= 0, above >= 0
+  claim if is_best(points, cut.axis, cut.position, below, above) {
+    is_least_over(points, cut, below, above, allowance)
+  }
+
+  if not is_best(points, cut.axis, cut.position, below, above) { return }
+  total = weights.total_weight(points)
+  weight = weights.weight_below(points, cut.axis, cut.position)
+  percent = 100 + allowance.tolerance
+  prove every other: Cut<n> {
+    if other.axis == cut.axis and is_within(points, other, below, above, allowance.tolerance) {
+      is_within(points, cut, below, above, allowance.tolerance)
+    }
+  } by {
+    calmer_split_fits(
+      total,
+      weight,
+      weights.weight_below(points, other.axis, other.position),
+      below,
+      above,
+      100 * (below + above),
+      percent * total,
+    )
+  }
+
+  prove every other: Cut<n> {
+    if other.axis == cut.axis and is_within_whole(points, other, below, above, allowance) {
+      is_within_whole(points, cut, below, above, allowance)
+    }
+  } by {
+    calmer_split_fits(
+      total,
+      weight,
+      weights.weight_below(points, other.axis, other.position),
+      below,
+      above,
+      100 * allowance.capacity,
+      percent * allowance.weight,
+    )
+  }
+}
+
+// If one split of a total keeps each side's busyness within limit / scale, so does any split whose
+// busier side is no busier. A split is known by its weight below the cut.
+proof fn calmer_split_fits(
+  total: Int,
+  calm: Int,
+  busy: Int,
+  below: Int,
+  above: Int,
+  scale: Int,
+  limit: Int,
+) {
+  require 0 <= calm <= total, 0 <= busy <= total, below >= 0, above >= 0, scale >= 0, limit >= 0
+  require max(calm * above, (total - calm) * below) <= max(busy * above, (total - busy) * below)
+  require busy * scale <= limit * below, (total - busy) * scale <= limit * above
+  claim calm * scale <= limit * below and (total - calm) * scale <= limit * above
+}
+
 // The position lies between the preferred one and any other that balances as well.
 pub spec fn is_on_the_way<n>(
   points: [Point<n>],

@@ -81,12 +81,12 @@ pub proof fn pruned_shifts_alike<n>(
   pruned_shifted: [Fork<n>],
   kept: [Member],
   points: [Point<n>],
-  tolerance: Int,
+  allowance: Allowance,
   at: [Int; n],
 ) {
   require are_pruned(full, members, pruned, kept)
-  require tree.are_shifted(full, full_shifted, points, roster.capacities_of(members), tolerance)
-  require tree.are_shifted(pruned, pruned_shifted, points, roster.capacities_of(kept), tolerance)
+  require tree.are_shifted(full, full_shifted, points, roster.capacities_of(members), allowance)
+  require tree.are_shifted(pruned, pruned_shifted, points, roster.capacities_of(kept), allowance)
   require tree.shuts_out_idle(full_shifted, roster.capacities_of(members)),
     tree.is_tree(pruned_shifted)
   require weights.are_in_range(points), every axis in 0..n { at[axis] < max_int }
@@ -110,7 +110,7 @@ pub proof fn pruned_shifts_alike<n>(
       pruned_shifted,
       kept,
       points,
-      tolerance,
+      allowance,
       at,
     )
   } else if capacity_above == 0 {
@@ -122,7 +122,7 @@ pub proof fn pruned_shifts_alike<n>(
       pruned_shifted,
       kept,
       points,
-      tolerance,
+      allowance,
       at,
     )
   } else {
@@ -136,7 +136,7 @@ pub proof fn pruned_shifts_alike<n>(
       points,
       capacity_below,
       capacity_above,
-      tolerance,
+      allowance,
     )
     pruned_shifts_alike(
       full[1..middle],
@@ -146,7 +146,7 @@ pub proof fn pruned_shifts_alike<n>(
       pruned_shifted[1..split],
       kept[..split],
       below,
-      tolerance,
+      allowance,
       at,
     )
     pruned_shifts_alike(
@@ -157,7 +157,7 @@ pub proof fn pruned_shifts_alike<n>(
       pruned_shifted[split..],
       kept[split..],
       above,
-      tolerance,
+      allowance,
       at,
     )
   }

@@ -65,17 +65,50 @@ pub proof fn shifting_settles<n>(
   after: [Fork<n>],
   points: [Point<n>],
   capacities: [Capacity],
-  tolerance: Int,
+  allowance: Allowance,
 ) {
-  require are_shifted(before, after, points, capacities, tolerance)
-  claim are_settled(after, points, capacities, tolerance)
-  claim if are_settled(before, points, capacities, tolerance) { after == before }
+  require are_shifted(before, after, points, capacities, allowance)
+  claim are_settled(after, points, capacities, allowance)
+  claim if are_settled(before, points, capacities, allowance) { after == before }
 
   if before.size == 0 { return }
   middle = before[0].middle
   (below, above) = (points_below(points, after[0].cut), points_above(points, after[0].cut))
-  shifting_settles(before[1..middle], after[1..middle], below, capacities[..middle], tolerance)
-  shifting_settles(before[middle..], after[middle..], above, capacities[middle..], tolerance)
+  shifting_settles(before[1..middle], after[1..middle], below, capacities[..middle], allowance)
+  shifting_settles(before[middle..], after[middle..], above, capacities[middle..], allowance)
+}
+
+pub proof fn settling_avoids_overload<n>(
+  forks: [Fork<n>],
+  points: [Point<n>],
+  capacities: [Capacity],
+  allowance: Allowance,
+) {
+  require are_settled(forks, points, capacities, allowance)
+  claim avoids_overload(forks, points, capacities, allowance)
+
+  if forks.size == 0 { return }
+  Fork { cut, middle } = forks[0]
+  (lower, upper) = (capacities[..middle], capacities[middle..])
+  balance.best_is_least_over(points, cut, lower.sum(), upper.sum(), allowance)
+  settling_avoids_overload(forks[1..middle], points_below(points, cut), lower, allowance)
+  settling_avoids_overload(forks[middle..], points_above(points, cut), upper, allowance)
+}
+
+// A cut that shuts out an idle side can be unbalanced, but it's already at a best position.
+proof fn far_cut_stays<n>(
+  before: Cut<n>,
+  after: Cut<n>,
+  points: [Point<n>],
+  shares: Shares,
+  allowance: Allowance,
+) {
+  require weights.are_in_range(points)
+  require is_shifted(before, after, points, shares.below, shares.above, allowance)
+  claim if shares.below == 0 and before.position == min_int { after == before }
+  claim if shares.above == 0 and before.position == max_int { after == before }
+
+  balance.far_cut_is_exact(points, before, shares, allowance.tolerance)
 }
 
 pub proof fn far_cut_parts_nothing<n>(points: [Point<n>], cut: Cut<n>) {
@@ -98,11 +131,11 @@ pub proof fn shifts_one_way<n>(
   points: [Point<n>],
   below: Int,
   above: Int,
-  tolerance: Int,
+  allowance: Allowance,
 ) {
   require below >= 0, above >= 0
-  require is_shifted(before, a, points, below, above, tolerance)
-  require is_shifted(before, b, points, below, above, tolerance)
+  require is_shifted(before, a, points, below, above, allowance)
+  require is_shifted(before, b, points, below, above, allowance)
   claim a == b
 
   // If two best positions were equally near, the cut would have started between them, at a position
@@ -183,10 +216,10 @@ proof fn one_shifted_in_any_order<n>(
   b: [Point<n>],
   below: Int,
   above: Int,
-  tolerance: Int,
+  allowance: Allowance,
 ) {
-  require is_permutation(a, b), is_shifted(before, after, a, below, above, tolerance)
-  claim is_shifted(before, after, b, below, above, tolerance)
+  require is_permutation(a, b), is_shifted(before, after, a, below, above, allowance)
+  claim is_shifted(before, after, b, below, above, allowance)
 
   // The rule sees the points only through their weights.
   weights_in_any_order(a, b, before.axis)
@@ -198,16 +231,16 @@ proof fn shifted_in_any_order<n>(
   a: [Point<n>],
   b: [Point<n>],
   capacities: [Capacity],
-  tolerance: Int,
+  allowance: Allowance,
 ) {
-  require is_permutation(a, b), are_shifted(before, after, a, capacities, tolerance)
-  claim are_shifted(before, after, b, capacities, tolerance)
+  require is_permutation(a, b), are_shifted(before, after, a, capacities, allowance)
+  claim are_shifted(before, after, b, capacities, allowance)
 
   if before.size == 0 { return }
   middle = before[0].middle
   cut = after[0].cut
   (below, above) = (capacities[..middle].sum(), capacities[middle..].sum())
-  one_shifted_in_any_order(before[0].cut, cut, a, b, below, above, tolerance)
+  one_shifted_in_any_order(before[0].cut, cut, a, b, below, above, allowance)
 
   // Each side gets the same points from both lists, so the induction applies to it.
   sides_in_any_order(a, b, cut)
@@ -217,7 +250,7 @@ proof fn shifted_in_any_order<n>(
     points_below(a, cut),
     points_below(b, cut),
     capacities[..middle],
-    tolerance,
+    allowance,
   )
   shifted_in_any_order(
     before[middle..],
@@ -225,6 +258,6 @@ proof fn shifted_in_any_order<n>(
     points_above(a, cut),
     points_above(b, cut),
     capacities[middle..],
-    tolerance,
+    allowance,
   )
 }

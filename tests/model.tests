@@ -29,12 +29,13 @@ fn Task.busyness<n>(self, side: [Point<n>], capacity: Int) -> Int {
   weight_of(side) * scale / capacity
 }
 
+// The preferred position is tried too, since a cut beside an idle worker lies outside the box.
 fn Task.best<n>(self, low: Int, high: Int, preferred: Int) -> Int {
-  positions = List.filled_by(high - low + 1, step => low + step)
+  positions = List.filled_by(high - low + 1, step => low + step) + [preferred]
   positions.sorted_by(position => {
     below = @busyness(@below(position), @capacity_below)
     above = @busyness(@above(position), @capacity_above)
-    (max(below, above), (position - preferred).abs())
+    (max(below, above), (i128(position) - preferred).abs())
   })[0]
 }
 

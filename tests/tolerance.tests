@@ -73,6 +73,20 @@ test "the tolerance doesn't add up over ten levels of cuts" {
   points = List.filled_by(102_400, x => Point<1> { at: [x], weight: by_cell[x / 100] })
   var layout = bisect.divide(Region<1> { low: [0], high: [102_400] }, [], [1; 1024])
   _ = rebalance(edit layout, points, 5)
+
+  // A region that's just within 5% may have no cut that keeps both sides so. Its best cut misses by
+  // up to half a point, and the next level halves that, so the misses add up to less than one
+  // point.
   totals = loads(layout, points)
-  expect (totals.max() else never) * 1024 * 100 <= totals.sum() * 105
+  expect ((totals.max() else never) - points[0].weight) * 1024 * 100 < totals.sum() * 105
+}
+
+test "a worker with no capacity gains no space when the one beside it is overloaded" {
+  (capacities, idle) = each(([1, 0, 1, 1], 1), ([0, 1, 1, 1], 0))
+  var layout = bisect.divide(line, [], capacities.map(capacity => Capacity(capacity)))
+  expect rebalance(edit layout, on_line([(10, 3), (50, 2), (90, 2)]), 5) == []
+
+  // Its cut was unbalanced there, and must still shut it out once the region has grown.
+  _ = rebalance(edit layout, on_line([(70, 1), (80, 1), (90, 1)]), 5)
+  expect layout.cell(idle).is_empty()
 }
