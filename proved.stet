@@ -1,5 +1,7 @@
 // A generic function is proved for the sizes that the package calls it with. These calls have
 // everything proved in one to four dimensions.
+import bytes
+import json
 import ./balance { Allowance, Shares }
 import ./bisect { Capacity, Contact, Layout, Percent, Point, Region, Worker }
 import ./space { Cut, Wrapping }
@@ -35,6 +37,7 @@ pub fn use_everything<n>(box: Region<n>, points: [Point<n>], capacities: [Capaci
   _ = neighbors_are_mutual(layout, 0, 0, :face, [true; n])
   _ = wrapping_takes_no_neighbor_away(layout, 0, 0, :face, [false; n], [true; n])
   _ = owners_across_a_joined_edge_meet(layout, box.low, 0, :face, [true; n])
+  _ = every_layout_reads_back(layout)
 
   // Any arguments will do, since a lemma is proved for all of them.
   spec cut = Cut<n> { axis: 0, position: 0 }
@@ -144,6 +147,15 @@ pub fn owners_across_a_joined_edge_meet<n>(
   spec wrapping = Wrapping { box: layout.box, wraps }
   prove space.is_step(first, last, contact, wrapping)
   from == to or layout.neighbors(from, contact, wraps).has(to)
+}
+
+// In either format, what's read back is the original in every field, so no series of calls can tell
+// them apart.
+pub fn every_layout_reads_back<n>(layout: Layout<n>) -> Bool {
+  claim result
+
+  json.try_decode<Layout<n>>(json.encode(layout)) == layout
+    and bytes.try_decode<Layout<n>>(bytes.encode(layout)) == layout
 }
 
 // A cut that follows the rule for rebalancing only moves if that makes its busier side less busy.

@@ -1,6 +1,8 @@
 // Compares the package with a slow model, in boxes small enough to try every position. The model is
 // written from the rules in NOTES.md and README.md, and uses only the package's plain types.
 import bisect { Capacity, Layout, Migration, Point, Region }
+import bytes
+import json
 import random
 
 type Tree = worker(Int) | cut(Node)
@@ -315,7 +317,7 @@ fn altered(capacities: [Capacity], edit rng: random.Rng) -> List<Capacity> {
 }
 
 // Divides a random box, and then rebalances it as points move, arrive and leave. After three rounds
-// of that, the workers come and go too.
+// of that, the workers come and go too. Now and then, it goes on from a saved copy of the layout.
 fn follow_model<n>(longest_side: Int, edit rng: random.Rng) {
   var box = Region<n> { low: [0; n], high: [0; n] }
   for axis in 0..n {
@@ -331,6 +333,12 @@ fn follow_model<n>(longest_side: Int, edit rng: random.Rng) {
   expect_same(layout, model, box, edit rng)
 
   for round in 0..10 {
+    match rng.below(4) {
+      0 => layout = json.decode<Layout<n>>(json.encode(layout))
+      1 => layout = bytes.try_decode<Layout<n>>(bytes.encode(layout)) else panic("it was refused")
+      else => {}
+    }
+
     expect owners == points.map(point => owner_of(model, point.at))
     for edit point in points {
       if rng.below(3) == 0 { point = scattered(box, edit rng) }
