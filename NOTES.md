@@ -17,6 +17,8 @@ None.
 11. If one worker is listed as another's neighbor, the second is listed as the first's, given the same contact and wrapping.
 12. Wrapping never takes a neighbor away. With no axis wrapping, only contact inside the box counts.
 13. After a rebalance, both sides of every cut are within the tolerance of both their shares, of the region and of the whole box, unless no position on its axis would be.
+14. Every layout can be written as JSON or as bytes and read back, and then answers every later series of calls as the original would.
+15. Reading never panics or hangs, and refuses anything that isn't a valid layout in that number of dimensions. Whatever it accepts keeps all these rules.
 
 These hold after any series of changes to the workers, and rules 4, 5 and 13 cover a change as they do a rebalance. A worker is active if it's listed with a capacity above 0.
 
@@ -43,3 +45,4 @@ These hold after any series of changes to the workers, and rules 4, 5 and 13 cov
 - After a change, an inactive worker's empty cell has both corners at the box's low corner.
 - If a change has several problems, one with the capacities is reported first, and then the one that a rebalance would report.
 - A change takes a small multiple of a fresh division's time. Time and memory don't grow with the number of past changes.
+- A saved layout includes its limit on depth (rule 10). Reading takes that on trust, so long as it's at most 64, and enough for the cuts and the list of capacities.

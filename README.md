@@ -99,6 +99,31 @@ The layout doesn't remember the wrapping, and a point outside the box is still r
 
 With a million points, a change took up to three times as long as dividing, even when 100,000 workers joined or left at once. Time and memory don't grow with the number of past changes.
 
+## Saving and sending a layout
+A layout can be written and read as JSON or as bytes, alone or inside your own record. The copy answers every later call as the original would. Save the layout itself, since its cells don't show all its cuts.
+
+```stet
+import bytes { Bytes }
+import json { Json }
+
+data Checkpoint is Json, Bytes { layout: bisect.Layout<2>, owners: List<bisect.Worker> }
+
+test "a job goes on from its checkpoint" {
+  points = [Point<2> { at: [10, 10] }, Point<2> { at: [90, 40] }]
+  layout = bisect.divide(Region<2> { low: [0, 0], high: [100, 60] }, points, [1, 1])
+
+  saved = json.encode(Checkpoint { layout, owners: layout.owners(points) })
+  var job = json.decode<Checkpoint>(saved)
+  expect job.layout.rebalance(points, edit job.owners) == []
+
+  sent = bytes.encode(layout)
+  expect bytes.try_decode<bisect.Layout<2>>(sent)?.cells() == layout.cells()
+  expect bytes.try_decode<bisect.Layout<3>>(sent) is none
+}
+```
+
+Reading refuses anything that isn't a valid layout in that number of dimensions. Damage that leaves another valid layout isn't noticed. The JSON can hold numbers as large as an Int, even for a small box, so don't pass it through a program that rounds them. Before you release a program that has a `Bytes` record, run `stet accept`.
+
 ## What's proved
 For one to four dimensions, and after any series of changes to the workers:
 - Every position in the box has one owner, and is in that worker's cell and no other. No cell has a position outside the box.
@@ -115,6 +140,7 @@ For one to four dimensions, and after any series of changes to the workers:
 - Two workers are neighbors exactly when their cells share a face, or with `:anywhere`, touch at all. That counts inside the box and across the joined edges of the axes that wrap, and an empty cell touches nothing. Each neighbor is listed once, in order.
 - If one worker is listed as another's neighbor, the second is listed as the first's, given the same contact and wrapping. Wrapping more axes never takes a neighbor away.
 - `divide`, `owners`, `rebalance`, `reassign` and `change_workers` accept all valid input. A refused call changes nothing, and its input really has the `Problem` that it fails with.
+- Every layout reads back from its JSON or its bytes as an identical one. Whatever reading accepts keeps all the rules here, and takes its k from what was read.
 - Every call ends, and none overflows or panics, apart from the caller's bugs above.
 
 Where the proofs stop:

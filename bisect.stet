@@ -6,6 +6,8 @@ pub module
 // Valid input never ends the caller's program, so every sum and index has to be proved.
 must not panic
 
+import bytes { Bytes }
+import json { Json }
 import ./balance { Allowance }
 import ./reshape
 import ./roster { Member }
@@ -66,12 +68,56 @@ pub type Layout<n> {
   members: List<Member>,
   places: List<Size?>,
 } where members.size == forks.size + 1 and places.size == capacities.size
-  claim every axis in 0..n { @box.low[axis] < @box.high[axis] }
+  claim n > 0 and every axis in 0..n { @box.low[axis] < @box.high[axis] }
   claim 0 < @capacities.sum() <= max_int
-  claim tree.fits(@forks, @levels)
+  claim tree.fits(@forks, @levels) and @levels >= tree.log2_up(@capacities.size)
   claim tree.shuts_out_idle(@forks, roster.capacities_of(@members))
   claim roster.is_roster(@members, @capacities)
   claim roster.are_places(@places, @members)
+
+// What's written for a layout. It has the cuts and not the cells, since a cut that another has
+// passed shows in no cell. The workers are listed in order of place.
+//
+// Users' checkpoints have these fields, and those of Fork and Cut, so they have to stay readable.
+data SavedLayout<n> {
+  box: Region<n>,
+  capacities: List<Capacity>,
+  forks: List<Fork<n>>,
+  levels: tree.Levels,
+  workers: List<Worker>,
+}
+
+pub SavedLayout<n> is Json, Bytes
+
+pub Layout<n> is StandIn {
+  is_lossless = true
+  rejection = "must be a valid layout"
+
+  fn stand_in(self) -> SavedLayout<n> {
+    claim @is_saved_as(result)
+
+    workers = @members.map(member => member.worker)
+    SavedLayout { box: @box, capacities: @capacities, forks: @forks, levels: @levels, workers }
+  }
+
+  fn from_stand_in(take saved: SavedLayout<n>) -> Layout<n>? {
+    claim terminates
+    claim if result is some(layout) { layout.is_saved_as(saved) }
+    claim every layout: Layout<n> {
+      if layout.is_saved_as(saved) { result == layout }
+    }
+
+    SavedLayout { box, capacities, forks, levels, workers } = take saved
+    if n == 0 or box.is_empty() { return none }
+    check_capacities(capacities) catch _ { return none }
+    if workers.size != forks.size + 1 or levels < tree.levels_for(capacities.size) { return none }
+    members = try roster.of_workers(workers, capacities)
+    proof roster.roster_adds_up(members, capacities)
+    if not tree.is_sound(forks, levels, members.map(member => member.capacity)) { return none }
+    places = roster.places(members, capacities)
+    Layout { box, capacities, forks, levels, members, places }
+  }
+}
 
 // Divides the box among the workers, so that each one's weight follows its capacity.
 pub fn divide<n>(box: Region<n>, points: [Point<n>], capacities: [Capacity]) -> Layout<n>
@@ -458,6 +504,14 @@ spec fn Layout.part_of<n>(self, worker: Int) -> Region<n> {
 
   place = @places[worker] else return Region { low: @box.low, high: @box.low }
   tree.parts(@forks, @box)[place]
+}
+
+spec fn Layout.is_saved_as<n>(self, saved: SavedLayout<n>) -> Bool {
+  saved.box == @box
+    and saved.capacities == @capacities
+    and saved.forks == @forks
+    and saved.levels == @levels
+    and saved.workers == roster.workers_of(@members)
 }
 
 // What the cuts are held to, or none if the points weigh too much to be accepted.

@@ -15,6 +15,32 @@ pub fn in_order(capacities: [Capacity]) -> List<Member> {
   List.filled_by(capacities.size, worker => Member { worker, capacity: capacities[worker] })
 }
 
+// Returns the roster that has these workers in this order. It's none if one of them isn't listed or
+// comes twice, or if an active worker is missing.
+pub fn of_workers(workers: [Size], capacities: [Capacity]) -> List<Member>? {
+  claim if result is some(members) {
+    is_roster(members, capacities) and workers_of(members) == workers
+  }
+
+  claim every members: List<Member> {
+    if is_roster(members, capacities) and workers_of(members) == workers { result == members }
+  }
+
+  var is_placed = List.filled(capacities.size, false)
+  for place, worker in workers {
+    invariant is_placed.size == capacities.size
+    invariant workers[..place].all_distinct(other => other)
+    invariant every other in workers[..place] { other < capacities.size }
+    invariant every other in 0..capacities.size { is_placed[other] == workers[..place].has(other) }
+
+    if worker >= capacities.size or is_placed[worker] { return none }
+    is_placed[worker] = true
+  }
+
+  if any worker, capacity in capacities { capacity > 0 and not is_placed[worker] } { return none }
+  workers.map(worker => Member { worker, capacity: capacities[worker] })
+}
+
 // Returns each worker's place, if it has one.
 pub fn places(members: [Member], capacities: [Capacity]) -> List<Size?> {
   proved require is_roster(members, capacities)
@@ -120,6 +146,8 @@ pub spec fn total(members: [Member]) -> Int { members.sum(member => member.capac
 pub spec fn capacities_of(members: [Member]) -> [Capacity] {
   members.map(member => member.capacity)
 }
+
+pub spec fn workers_of(members: [Member]) -> [Size] { members.map(member => member.worker) }
 
 pub spec fn active(members: [Member]) -> [Member] { members.filter(member => member.capacity > 0) }
 

@@ -262,6 +262,24 @@ pub fn add_touching<n>(
   )
 }
 
+// Whether some forks that were read make a tree that's within its levels, and gives nothing to a
+// place with no capacity.
+pub fn is_sound<n>(forks: [Fork<n>], levels: Levels, capacities: [Capacity]) -> Bool {
+  require capacities.size == forks.size + 1
+  proved require capacities.sum() <= max_int
+  claim result == (fits(forks, levels) and shuts_out_idle(forks, capacities))
+  decreases levels
+
+  if forks.is_empty() { return true }
+  Fork { cut, middle } = forks[0]
+  if levels == 0 or middle > forks.size { return false }
+  (lower, upper) = (capacities[..middle], capacities[middle..])
+  shares = shares_of(lower, upper)
+  if shares.below == 0 and cut.position != min_int { return false }
+  if shares.below > 0 and shares.above == 0 and cut.position != max_int { return false }
+  is_sound(forks[1..middle], levels - 1, lower) and is_sound(forks[middle..], levels - 1, upper)
+}
+
 fn shares_of(lower: [Capacity], upper: [Capacity]) -> Shares {
   proved require lower.sum() <= max_int and upper.sum() <= max_int
 

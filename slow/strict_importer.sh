@@ -14,7 +14,15 @@ if grep -E "unproved guard|may not terminate" added.txt; then exit 1; fi
 cat > src/main.stet <<'END'
 must not panic
 
-import local/bisect { Point, Region }
+import bytes
+import json
+import local/bisect { Layout, Point, Region }
+
+fn reads_back<n>(layout: Layout<n>) -> Bool {
+  from_json = json.try_decode<Layout<n>>(json.encode(layout)) else return false
+  from_bytes = bytes.try_decode<Layout<n>>(bytes.encode(from_json)) else return false
+  from_bytes.cells() == layout.cells()
+}
 
 // Two points swap places, so both migrate.
 fn follows_a_swap<n>() -> Bool fails bisect.Problem {
@@ -30,6 +38,7 @@ fn follows_a_swap<n>() -> Bool fails bisect.Problem {
     and layout.change_workers([0, 1, 1], [near, far], edit owners).size == 1
     and layout.neighbors(2) == [1]
     and layout.neighbors(2, :anywhere, [true; n]) == [1]
+    and reads_back(layout)
 }
 
 fn main() -> u8 {

@@ -13,11 +13,12 @@ if grep -E "unproved guard|may not terminate" added.txt; then exit 1; fi
 
 # The README's program prints what the README says, and the release runs the README's test.
 block() { sed -n "/^\`\`\`$1\$/,/^\`\`\`\$/p" "$package/README.md" | sed '/^```/d'; }
-block stet > src/main.stet
+{ block stet | grep '^import '; block stet | grep -v '^import '; } > src/main.stet
 
 # Another package may save less of a type than its own can, so the release runs these tests too.
 mkdir -p tests
 sed 's|^import bisect|import local/bisect|' "$package/tests/saving.tests" > tests/saving.tests
+stet accept
 stet release
 out/main > printed.txt
 block text | diff - printed.txt
