@@ -1,5 +1,7 @@
 // Times the package on crowded points. It takes a number of points and a number of workers.
-import bisect { Capacity, Point, Region }
+import bisect { Capacity, Layout, Point, Region }
+import bytes
+import json
 import random
 
 const side = 1_000_000
@@ -32,6 +34,14 @@ fn run(point_count: Size, worker_count: Size) {
   links = timed("neighbors", () => List.filled_by(worker_count, worker => layout.neighbors(worker)))
   wrapped = timed("neighbors with both axes wrapping", () => {
     List.filled_by(worker_count, worker => layout.neighbors(worker, wraps: [true, true]))
+  })
+
+  layout = timed("writing and reading JSON", () => {
+    json.try_decode<Layout<2>>(json.encode(layout)) else panic("every layout reads back")
+  })
+
+  layout = timed("writing and reading bytes", () => {
+    bytes.try_decode<Layout<2>>(bytes.encode(layout)) else panic("every layout reads back")
   })
 
   still = timed("rebalance at rest", () => layout.rebalance(points, edit owners))

@@ -2,7 +2,8 @@
 # Has 100,000 workers join and leave at once, among a million points. A change takes up to three
 # times as long as dividing, and would take thousands of times as long if each joiner or leaver cost
 # a pass over the points or the tree. The limit lies between those, to allow for a busy machine.
-# It also holds for listing every worker's neighbors, with and without wrapping.
+# It also holds for listing every worker's neighbors, with and without wrapping, and for writing
+# and reading the layout.
 set -eu
 work=$(mktemp -d)
 trap 'rm -rf "$work"' EXIT

@@ -1,6 +1,7 @@
 // Writes layouts and reads them back. test/importer.sh also runs these in a program of its own.
 import bisect { Layout, Point, Region, Worker }
 import bytes { Bytes }
+import codec
 import json { Json }
 
 data Checkpoint is Json, Bytes { layout: Layout<2>, owners: List<Worker> }
@@ -74,4 +75,86 @@ test "a layout that divide would refuse is refused" {
   )
   text = json.encode(checkpoint().layout)
   expect text.contains(part) and json.try_decode<Layout<2>>(text.replace(part, damaged)) is none
+}
+
+// Three workers, of which the one in the middle has no capacity.
+const saved_json = `{"box":{"low":[0],"high":[100]},"capacities":[1,0,3],"forks":[`
+  + `{"cut":{"axis":0,"position":25},"middle":2},`
+  + `{"cut":{"axis":0,"position":9223372036854775807},"middle":1}],"levels":2,"workers":[0,1,2]}`
+
+const saved_hex = "857709f40ead170c3aab7a4301000382d0252084410041640243000102a2"
+  + "029a6e95db0282dfc045dd0018190182dfc045dd001fffffffffffffff7f"
+
+test "the saved form stays the same, so that old checkpoints can be read" {
+  layout = bisect.divide(Region<1> { low: [0], high: [100] }, [], [1, 0, 3])
+  expect json.encode(layout) == saved_json
+  expect codec.hex(bytes.encode(layout)) == saved_hex
+}
+
+fn is_read_with(part: Str, replacement: Str) -> Bool {
+  expect saved_json.contains(part)
+  json.try_decode<Layout<1>>(saved_json.replace(part, replacement)) is not none
+}
+
+test is_read_with {
+  `"position":25`, `"position":-7` => true
+  "[0,1,2]", "[2,1,0]"             => true
+  "[1,0,3]", "[1,0,3,0]"           => true
+
+  // A worker has two places, isn't listed or has no place, or a place has no worker.
+  "[0,1,2]", "[0,2,2]"             => false
+  "[0,1,2]", "[0,3,2]"             => false
+  "[1,0,3]", "[1,0,3,1]"           => false
+  "[0,1,2]", "[0,2]"               => false
+
+  // A worker with no capacity would get some space.
+  "9223372036854775807", "10"      => false
+  "[0,1,2]", "[1,0,2]"             => false
+
+  // The cuts don't make a tree in this box, within its limit on depth.
+  `"axis":0`, `"axis":1`           => false
+  `"middle":1`, `"middle":0`       => false
+  `"middle":1`, `"middle":2`       => false
+  `"middle":2`, `"middle":3`       => false
+  `"levels":2`, `"levels":1`       => false
+  "[1,0,3]", "[1,0,3,0,0]"         => false
+  `"levels":2`, `"levels":65`      => false
+}
+
+// Each cut has one worker below it, and all the rest above.
+fn chain(cuts: Size, levels: Int) -> Text {
+  forks = List.filled(cuts, Text(`{"cut":{"axis":0,"position":50},"middle":1}`)).join(",")
+  `{"box":{"low":[0],"high":[100]},`
+    + "\"capacities\":{List.filled(cuts + 1, 1)},\"forks\":[{forks}],\"levels\":{levels},"
+    + "\"workers\":{List.filled_by(cuts + 1, worker => worker)}"
+    + `}`
+}
+
+test "cuts that go deeper than the limit are refused, without running out of stack" {
+  expect json.try_decode<Layout<1>>(chain(3, 3)) is not none
+  expect json.try_decode<Layout<1>>(chain(3, 2)) is none
+  expect json.try_decode<Layout<1>>(chain(100_000, 64)) is none
+}
+
+test "with any one byte changed, a layout is refused or keeps the rules" {
+  packed = bytes.encode(checkpoint().layout)
+  for index in 0..packed.size {
+    for byte in 0..256 {
+      var damaged = copy packed
+      damaged[index] = u8(byte)
+      if bytes.try_decode<Layout<2>>(damaged) is some(layout) { expect_sound(layout) }
+    }
+  }
+}
+
+fn area(region: Region<2>) -> Int {
+  (region.high[0] - region.low[0]) * (region.high[1] - region.low[1])
+}
+
+fn expect_sound(layout: Layout<2>) {
+  expect layout.cells().sum(area) == area(layout.box)
+  for worker, cell in layout.cells() {
+    expect cell.is_empty() or (layout.owner(cell.low) == worker and layout.capacities[worker] > 0)
+    expect layout.neighbors(worker).all(other => layout.neighbors(other).has(worker))
+  }
 }
