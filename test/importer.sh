@@ -15,9 +15,12 @@ if grep -E "unproved guard|may not terminate" added.txt; then exit 1; fi
 block() { sed -n "/^\`\`\`$1\$/,/^\`\`\`\$/p" "$package/README.md" | sed '/^```/d'; }
 { block stet | grep '^import '; block stet | grep -v '^import '; } > src/main.stet
 
-# Another package may save less of a type than its own can, so the release runs these tests too.
+# Another package can save and print less than this one can, so the release runs these tests too.
 mkdir -p tests
-sed 's|^import bisect|import local/bisect|' "$package/tests/saving.tests" > tests/saving.tests
+for file in tests/saving.tests tests/printing.tests; do
+  sed 's|^import bisect|import local/bisect|' "$package/$file" > "$file"
+done
+
 stet accept
 stet release
 out/main > printed.txt
