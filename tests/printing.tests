@@ -1,5 +1,5 @@
 // Prints cells and points. test/importer.sh also runs these in a program of its own.
-import bisect { Point, Region }
+import bisect { Contact, Migration, Point, Problem, Region }
 import bytes { Bytes }
 import codec
 import json { Json }
@@ -15,6 +15,25 @@ test "a cell and a point print" {
 test "lists of them print" {
   expect "{layout.cells()}" == "[[0, 0] to [33, 60], [33, 0] to [100, 60]]"
   expect "{[point, Point { at: [0, -1] }]}" == "[[90, 40] weight 3, [0, -1] weight 1]"
+}
+
+fn expect_prints<n>(region: Region<n>, spot: Point<n>) {
+  [low, high, at] =
+    [region.low, region.high, spot.at].map(xs => xs.map(x => "{x}").join(", ")) else never
+  expect "{region}" == "[{low}] to [{high}]" and "{spot}" == "[{at}] weight {spot.weight}"
+}
+
+test "every region and point prints, in any number of dimensions" (
+  narrow: (Region<1>, Point<1>),
+  wide: (Region<5>, Point<5>),
+) {
+  expect_prints(narrow.0, narrow.1)
+  expect_prints(wide.0, wide.1)
+}
+
+test "the other plain values that a call takes or gives print too" {
+  expect "{Migration { point: 1, from: 2, to: 3 }}" == `Migration { point: 1, from: 2, to: 3 }`
+  expect "{Contact.face}, {Problem.no_capacity}" == "face, no worker has any capacity"
 }
 
 data Sighting is Json, Bytes { cell: Region<2>, point: Point<2> }
