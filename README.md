@@ -20,7 +20,7 @@ fn main() {
   // Worker 1 can do twice as much as worker 0.
   var layout = bisect.divide(box, points, [1, 2])
   var owners = layout.owners(points)
-  Console.print("owners {owners}, and worker 0 has x < {layout.cell(0).high[0]}")
+  Console.print("owners {owners}, and worker 0 has {layout.cell(0)}")
 
   points[2].at = [5, 20]
   for move in layout.rebalance(points, edit owners) {
@@ -34,7 +34,7 @@ fn main() {
 }
 ```
 ```text
-owners [0, 0, 1, 1], and worker 0 has x < 30
+owners [0, 0, 1, 1], and worker 0 has [0, 0] to [30, 60]
 point 1 goes from worker 0 to 1
 point 2 goes from worker 1 to 0
 worker 2 takes over point 0 from worker 0
@@ -57,6 +57,8 @@ The `2` is the number of dimensions, and can be any number from 1 up. Workers an
 | `layout.rebalance(points, edit owners, tolerance: 5)` | Moves the unbalanced cuts, updates `owners`, and returns a `Migration` for each point whose owner changed. |
 | `layout.reassign(points, edit owners)` | The same, but moves no cut. |
 | `layout.change_workers(capacities, points, edit owners, tolerance: 5)` | Lets workers join, leave and change capacity, and then rebalances. The migrations lead from the given owners to the final ones. |
+
+A `Region` prints as `[0, 0] to [33, 60]` and a `Point` as `[90, 40] weight 3`, alone or in a list. They're saved as their fields.
 
 A layout doesn't keep your points, so they can come and go. Keep `owners` in step with them, and give a new point `layout.owner(at)`.
 
@@ -122,7 +124,7 @@ test "a job goes on from its checkpoint" {
 }
 ```
 
-Reading refuses anything that isn't a valid layout in that number of dimensions. Damage that leaves another valid layout isn't noticed. The JSON can hold numbers as large as an Int, even for a small box, so don't pass it through a program that rounds them. Before you release a program that has a `Bytes` record, run `stet accept`.
+Reading refuses anything that isn't a valid layout in that number of dimensions. Damage that leaves another valid layout isn't noticed. The JSON can hold numbers as large as an Int, even for a small box, so don't pass it through a program that rounds them. Before you release a program that saves one as bytes, run `stet accept`.
 
 ## What's proved
 For one to four dimensions, and after any series of changes to the workers:

@@ -1,4 +1,5 @@
 // Points, boxes and the cuts that divide them, in n dimensions.
+import format { Coded }
 
 pub type Weight = Int where it >= 0
 
@@ -8,6 +9,19 @@ pub data Point<n> { at: [Int; n], weight: Weight = 1 }
 // A box that runs from low up to, but not including, high on each axis. So two regions can share a
 // border without sharing a position.
 pub data Region<n> { low: [Int; n], high: [Int; n] }
+
+Point<n> is Shown {
+  fn text(self) -> Text { "{@at} weight {@weight}" }
+}
+
+Region<n> is Shown {
+  fn text(self) -> Text { "{@low} to {@high}" }
+}
+
+// A format refuses a type that has its own text, unless it's told to write the fields. These lines
+// tell every format, and not just JSON and bytes.
+pub Point<n> is Coded
+pub Region<n> is Coded
 
 // A plane across one axis. What lies exactly on it counts as above it.
 pub data Cut<n> { axis: Size, position: Int } where axis < n
