@@ -72,6 +72,16 @@ A call fails with a `Problem` if the box is empty, a point is outside it, no wor
 
 Dividing and rebalancing take time in proportion to (points + workers) × log(workers), and one temporary copy of the points. With a million points and 1,024 workers, each took about 0.1 s on one core (bench/main.stet).
 
+## Choosing a tolerance
+The tolerance is about how long everyone may have to wait for the busiest worker, so 100 allows one twice its share. A higher one doesn't always move fewer points:
+
+| Points that migrate in each step, among 64 workers | At 0 | At 1 | At 5 | At 20 |
+|-|-|-|-|-|
+| Drifting flocks | 2.2% | 2.8% | 5.2% | 6.9% |
+| Still points with noisy weights | 1.2% | 0.3% | 0.0% | 0.0% |
+
+**If your points drift together, try 0,** so that the cuts travel with them. A cut that waits is crossed by points that it then takes back. **If they stay put and their weights vary, choose a tolerance above that noise,** such as the default of 5. The figures are from bench/tolerance.stet, and yours will differ.
+
 ## Edges that wrap around
 A world map joins at the date line, and a periodic box joins on every axis. Give `neighbors` one Bool for each axis, to say whether it wraps. By default none does.
 
