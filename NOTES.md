@@ -44,5 +44,5 @@ These hold after any series of changes to the workers, and rules 4, 5 and 13 cov
 - A joiner finds its host by taking, at each cut, the side with fewer active workers, or else the busier side, or else the side below. Earlier joiners count. The host's cell, even an empty one, gets a fresh cut with the host below it.
 - After a change, an inactive worker's empty cell has both corners at the box's low corner.
 - If a change has several problems, one with the capacities is reported first, and then the one that a rebalance would report.
-- A change takes a small multiple of a fresh division's time. Time and memory don't grow with the number of past changes.
+- A change takes a small multiple of the time to divide afresh among the larger number of workers, before or after it. The multiple varies with the sizes. Time and memory don't grow with the number of past changes.
 - A saved layout includes its limit on depth (rule 10). Reading takes that on trust, so long as it's at most 64, and enough for the cuts and the list of capacities.

@@ -66,9 +66,9 @@ A call fails with a `Problem` if the box is empty, a point is outside it, no wor
 
 ## How it cuts
 - **The best-balanced positions** on an axis are those where the busier side is least busy, and so finishes first. A side's busyness is its weight divided by its workers' total capacity, and it's compared exactly. Positions tie if their busier sides are equally busy, however they split the weight. A side with some capacity gets no weight if that's best. Each cut is judged alone, so nothing is promised about the best layout overall.
-- **A fresh cut** crosses the longest side of its region, and `divide` puts the first half of the region's workers below it and the rest above. It goes at a best-balanced position, and of several, the one nearest to dividing the side's length by capacity. Points with the same coordinate on that axis stay together, so a heavy point or a row of points can leave even the best cut uneven, and workers idle. A cell can be empty, even in a box with room for every worker.
-- **A cut is unbalanced** if either side is more than `tolerance` percent over its share of its region's weight, or over its share of the whole box's weight. Shares go by capacity, and being exactly at the tolerance is balanced. Too little work doesn't count. An unbalanced cut moves along its axis to the nearest best position, or stays if it's already at one. So a worker ends up within the tolerance of its share, however deep it is, unless no position of its innermost cut keeps both sides within it.
-- **Cuts keep their axes,** so cells can grow thin after a long drift. To start afresh, call `divide` again, and then `reassign` on the new layout to get the migrations.
+- **A fresh cut** crosses the longest side of its region, and `divide` puts the first half of the region's workers below it and the rest above. It goes at a best-balanced position, and of several, the one nearest to dividing the side's length by capacity. A cell can be empty, even in a box with room for every worker.
+- **A cut is unbalanced** if either side is more than `tolerance` percent over its share of its region's weight, or over its share of the whole box's weight. Shares go by capacity, and being exactly at the tolerance is balanced. An unbalanced cut moves along its axis to the nearest best position, or stays if it's already at one. So a worker ends up within the tolerance of its share, however deep it is, unless no position of its innermost cut keeps both sides within it.
+- **Cuts keep their axes,** so cells can grow thin, over a long drift or in one call. A single change from 64 workers to eight can leave strips of 125 by 1,000. To start afresh, call `divide` again, and then `reassign` on the new layout to get the migrations.
 
 Dividing and rebalancing take time in proportion to (points + workers) × log(workers), and one temporary copy of the points. With a million points and 1,024 workers, each took about 0.1 s on one core (bench/main.stet).
 
@@ -107,9 +107,7 @@ The layout doesn't remember the wrapping, and a point outside the box is still r
 3. **Join.** The other joiners enter, lowest number first. Each starts at the outermost cut, and takes the side with fewer active workers, or else the busier side, or else the side below. The cell that it reaches gets a fresh cut, with its worker below and the joiner above.
 4. **Rebalance,** with the given tolerance.
 
-**Losing many neighboring workers at once can still move most points.** Their work has to cross the outer cuts to reach the others, and moving those unbalances the cuts inside them.
-
-With a million points, a change took up to three times as long as dividing, even when 100,000 workers joined or left at once. Time and memory don't grow with the number of past changes.
+A change usually takes a few times as long as dividing afresh among the larger number of workers, before or after it, but that varies with the sizes. With a million points, going from one worker to two took 39 ms, against 19 ms to divide among two, or 5 ms among one. Going from one to 100,000 took about three times as long as dividing among 100,000, and with ten million points and a million workers, a change took over four times as long. Time and memory don't grow with the number of past changes.
 
 ## Saving and sending a layout
 A layout can be written and read as JSON or as bytes, alone or inside your own record. The copy answers every later call as the original would. Save the layout itself, since its cells don't show all its cuts.
@@ -134,7 +132,15 @@ test "a job goes on from its checkpoint" {
 }
 ```
 
-Reading refuses anything that isn't a valid layout in that number of dimensions. Damage that leaves another valid layout isn't noticed. The JSON can hold numbers as large as an Int, even for a small box, so don't pass it through a program that rounds them. Before you release a program that saves one as bytes, run `stet accept`.
+Reading refuses anything that isn't a valid layout in that number of dimensions. Damage that leaves another valid layout isn't noticed. The JSON can hold numbers as large as an Int, even for a small box, so don't pass it through a program that rounds them. Before you release a program that saves one as bytes, run `stet accept`. Writing and reading a layout of 100,000 workers took about 10 ms as JSON, and less as bytes.
+
+## Limits
+- **A row of points can all go to one worker.** A fresh cut always crosses the longest side, and points with the same coordinate on a cut's axis stay together.
+- **Too little work doesn't unbalance a cut,** so a small worker can stay idle while the others are within the tolerance.
+- **Losing neighboring workers, or adding one large one, can move most points.** The work has to cross the outer cuts, and moving those unbalances the cuts inside them.
+- **Joining where there's no weight can give uneven cells.** With no points, going from one worker to three equal ones gives them a quarter, a half and a quarter.
+- **A drained worker may not get its old points back.** It returns as any other joiner does.
+- **A cut never swaps its sides, so one heavy point can idle the others.** If it lies at the small workers' end, a large worker may take it and everything before it.
 
 ## What's proved
 For one to four dimensions, and after any series of changes to the workers:
@@ -152,7 +158,7 @@ For one to four dimensions, and after any series of changes to the workers:
 - Two workers are neighbors exactly when their cells share a face, or with `:anywhere`, touch at all. That counts inside the box and across the joined edges of the axes that wrap, and an empty cell touches nothing. Each neighbor is listed once, in order.
 - If one worker is listed as another's neighbor, the second is listed as the first's, given the same contact and wrapping. Wrapping more axes never takes a neighbor away.
 - `divide`, `owners`, `rebalance`, `reassign` and `change_workers` accept all valid input. A refused call changes nothing, and its input really has the `Problem` that it fails with.
-- Every layout reads back from its JSON or its bytes as an identical one. Whatever reading accepts keeps all the rules here, and takes its k from what was read.
+- Every layout reads back from its JSON or its bytes as an identical one. Whatever reading accepts keeps all the rules here, though it trusts the saved data for the k in the limit on depth.
 - Every call ends, and none overflows or panics, apart from the caller's bugs above.
 
 Where the proofs stop:
@@ -169,8 +175,9 @@ The caller's bugs: a negative weight, capacity or tolerance, and a worker that d
 - Which of several longest sides a fresh cut crosses, and which it takes of two positions that share the weight and the space equally well.
 - That each worker ends up near its share of a whole crowd after `divide`, or after a rebalance with a tolerance of 0, if no two points have the same coordinate on an axis.
 - Which leaver a joiner replaces, and which cell it shares if there's none.
-- How many points a change moves, and how long it takes to make one or to list every worker's neighbors (test/many_workers.sh).
+- How many points a change moves, and how long it takes to make one, to list every worker's neighbors, or to write and read a layout (test/many_workers.sh).
+- That a saved layout is refused if it's cut short or has another number of dimensions, and that the saved forms of layouts, regions and points stay the same.
 - The defaults: a weight of 1, a tolerance of 5, contact across a face, and no wrapping.
-- The wording of each `Problem`.
+- The wording of each `Problem`, and how regions and points print.
 
 The tests also compare cells, owners, neighbors and migrations with a slow model that tries every position and adds joiners one at a time, and use coordinates, weights and capacities as large as an Int. test/importer.sh releases and runs the examples above. slow/strict_importer.sh, which is run by hand, does the same for a program that says `must not panic`.

@@ -1,4 +1,5 @@
 # Reviews
+The owner has answered every question below. The tolerance now also applies to each side's share of the whole box (2 and 10), and a layout can be saved (6). The rest stay as built, and README.md gives them.
 
 ## 2027-01-07, at 857e120
 **No bug found.**
