@@ -73,7 +73,7 @@ A call fails with a `Problem` if the box is empty, a point is outside it, no wor
 Dividing and rebalancing take time in proportion to (points + workers) × log(workers), and one temporary copy of the points. With a million points and 1,024 workers, each took about 0.1 s on one core (bench/main.stet).
 
 ## Choosing a tolerance
-The tolerance is about how long everyone may have to wait for the busiest worker, so 100 allows one twice its share. A higher one doesn't always move fewer points:
+The tolerance limits the busiest worker, whom everyone waits for, and 100 allows it twice its share. A higher one doesn't always move fewer points:
 
 | Points that migrate in each step, among 64 workers | At 0 | At 1 | At 5 | At 20 |
 |-|-|-|-|-|
@@ -164,6 +164,7 @@ For one to four dimensions, and after any series of changes to the workers:
 Where the proofs stop:
 - They don't limit a worker's load where a cut has no position within the tolerance. A heavy point or a row of points can cause that, and so can a region that's only just within the tolerance itself.
 - They don't cover running out of memory, or how long a call takes.
+- Checking a layout that was read is proved to end. Parsing it is left to Stet's `json` and `bytes` modules.
 - They go by `Region.contains` for what's inside a box or a cell. That one line is only tested.
 - With five or more dimensions, your own release proves that the package doesn't panic, and `must not panic` in your program accepts it. To rely on another rule there, claim it on a function of yours that calls the package.
 

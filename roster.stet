@@ -28,9 +28,7 @@ pub fn of_workers(workers: [Size], capacities: [Capacity]) -> List<Member>? {
 
   var is_placed = List.filled(capacities.size, false)
   for place, worker in workers {
-    invariant is_placed.size == capacities.size
     invariant workers[..place].all_distinct(other => other)
-    invariant every other in workers[..place] { other < capacities.size }
     invariant every other in 0..capacities.size { is_placed[other] == workers[..place].has(other) }
 
     if worker >= capacities.size or is_placed[worker] { return none }

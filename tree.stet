@@ -84,7 +84,7 @@ pub fn fresh_cut<n>(region: Region<n>, points: [Point<n>], shares: Shares) -> Cu
   axis = space.longest_axis(region)
   preferred = balance.proportional_position(region, axis, shares)
   cut = Cut<n> { axis, position: balance.best_position(points, axis, shares, preferred) }
-  proof balance.far_cut_is_exact(points, Cut<n> { axis, position: preferred }, shares, 0)
+  proof balance.far_cut_is_exact(points, Cut<n> { axis, position: preferred }, shares)
 
   // The best position that's nearest to the preferred one also shares the space best.
   proof balance.best_shares_space(points, region, cut, shares, preferred)

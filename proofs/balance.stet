@@ -2,20 +2,14 @@
 // package has to find these proofs again.
 part of balance
 
-// If a side has no capacity, a cut that's beyond every point is perfectly balanced.
-pub proof fn far_cut_is_exact<n>(
-  points: [Point<n>],
-  cut: Cut<n>,
-  shares: Shares,
-  tolerance: Percent,
-) {
+// If a side has no capacity, a cut that's beyond every point gives it no weight.
+pub proof fn far_cut_is_exact<n>(points: [Point<n>], cut: Cut<n>, shares: Shares) {
   require weights.are_in_range(points)
 
   spec is_far = (shares.below == 0 and cut.position == weights.min_int)
     or (shares.above == 0 and cut.position == weights.max_int)
   claim if is_far {
     peak_busyness(points, cut.axis, cut.position, shares.below, shares.above) == 0
-      and is_within(points, cut, shares.below, shares.above, tolerance)
   }
 }
 

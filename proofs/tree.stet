@@ -107,8 +107,6 @@ proof fn far_cut_stays<n>(
   require is_shifted(before, after, points, shares.below, shares.above, allowance)
   claim if shares.below == 0 and before.position == min_int { after == before }
   claim if shares.above == 0 and before.position == max_int { after == before }
-
-  balance.far_cut_is_exact(points, before, shares, allowance.tolerance)
 }
 
 pub proof fn far_cut_parts_nothing<n>(points: [Point<n>], cut: Cut<n>) {
