@@ -26,6 +26,7 @@ pub fn use_4d(box: Region<4>, points: [Point<4>], capacities: [Capacity]) {
 // This is `pub` so that the prover doesn't list its generic form as unused code that it can't read.
 pub fn use_everything<n>(box: Region<n>, points: [Point<n>], capacities: [Capacity]) {
   var layout = bisect.divide(box, points, capacities)
+  _ = "{box} {points}"
   _ = layout.cells()
   _ = layout.neighbors(0)
   var owners = layout.owners(points)

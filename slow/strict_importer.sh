@@ -39,6 +39,7 @@ fn follows_a_swap<n>() -> Bool fails bisect.Problem {
     and layout.neighbors(2) == [1]
     and layout.neighbors(2, :anywhere, [true; n]) == [1]
     and reads_back(layout)
+    and "{layout.cells()} {near}".ends_with("weight 1")
 }
 
 fn main() -> u8 {
