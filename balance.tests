@@ -1,29 +1,27 @@
+import ./tests/helpers { points_at }
+
 const even = Shares { below: 1, above: 1 }
 
-fn line(pairs: [(Int, Int)]) -> List<Point<1>> {
-  pairs.map(((x, weight)) => Point<1> { at: [x], weight })
-}
-
 test "the cut follows the weights and the shares, and not the distances" {
-  points = line([(1, 1), (2, 1), (3, 2), (90, 4)])
+  points = points_at([(1, 1), (2, 1), (3, 2), (90, 4)])
   expect best_position(points, 0, even, 0) == 4
   expect best_position(points, 0, Shares { below: 1, above: 3 }, 50) == 3
 }
 
 test "points with one coordinate stay together, on the side that suits better" {
-  expect best_position(line([(1, 1), (5, 3), (5, 3), (9, 2)]), 0, even, 0) == 6
-  expect best_position(line([(1, 2), (5, 3), (5, 3), (9, 1)]), 0, even, 20) == 5
+  expect best_position(points_at([(1, 1), (5, 3), (5, 3), (9, 2)]), 0, even, 0) == 6
+  expect best_position(points_at([(1, 2), (5, 3), (5, 3), (9, 1)]), 0, even, 20) == 5
 }
 
 test "of the best positions, the nearest to the preferred one is taken" {
-  points = line([(10, 1), (12, 0), (20, 1)])
+  points = points_at([(10, 1), (12, 0), (20, 1)])
   expect [0, 15, 99].map(preferred => best_position(points, 0, even, preferred)) == [11, 15, 20]
 }
 
 test "one unit tips the largest weights" {
   half = Int.max_value() / 2
   shares = Shares { below: half + 1, above: half }
-  expect best_position(line([(1, half), (2, 1), (3, half)]), 0, shares, 0) == 3
+  expect best_position(points_at([(1, half), (2, 1), (3, half)]), 0, shares, 0) == 3
 }
 
 type Small = Int where 0 <= it < 8
@@ -34,7 +32,7 @@ test "it agrees with trying every position" (
   above: Small,
   preferred: Small,
 ) {
-  points = line(pairs.map(((x, weight)) => (Int(x), Int(weight))))
+  points = points_at(pairs.map(((x, weight)) => (Int(x), Int(weight))))
   total = points.sum(point => point.weight)
   ranked = List.filled_by(11, i => i - 1).sorted_by(position => {
     weight = points.sum(point => if point.at[0] < position { point.weight } else { 0 })

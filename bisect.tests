@@ -1,10 +1,4 @@
-const field = Region<2> { low: [0, 0], high: [100, 60] }
-
-fn point(x: Int, y: Int, weight: Weight = 1) -> Point<2> { Point { at: [x, y], weight } }
-
-fn rectangle(left: Int, top: Int, right: Int, bottom: Int) -> Region<2> {
-  Region { low: [left, top], high: [right, bottom] }
-}
+import ./tests/helpers { field, loads, point, rectangle }
 
 test "a crowd gets small cells" {
   points = [point(1, 1), point(2, 50), point(3, 2), point(90, 55)]
@@ -262,12 +256,6 @@ test "one unit of weight breaks a tie between huge loads" {
 }
 
 // The rules allow uneven work in these cases.
-
-fn loads(layout: Layout<2>, points: [Point<2>]) -> List<Int> {
-  var totals = layout.capacities.map(_ => 0)
-  for index, owner in layout.owners(points) { totals[owner] += points[index].weight }
-  totals
-}
 
 test "a cut along a row of points gives the whole row to one side" {
   road = List.filled_by(1000, x => point(x, 500))

@@ -17,7 +17,7 @@ block() { sed -n "/^\`\`\`$1\$/,/^\`\`\`\$/p" "$package/README.md" | sed '/^```/
 
 # Another package can save and print less than this one can, so the release runs these tests too.
 mkdir -p tests
-for file in tests/saving.tests tests/printing.tests; do
+for file in tests/helpers.tests tests/saving.tests tests/printing.tests; do
   sed 's|^import bisect|import local/bisect|' "$package/$file" > "$file"
 done
 

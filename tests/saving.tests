@@ -1,19 +1,16 @@
 // Writes layouts and reads them back. test/importer.sh also runs these in a program of its own.
-import bisect { Layout, Point, Region, Worker }
+import bisect { Layout, Region, Worker }
 import bytes { Bytes }
 import codec
 import json { Json }
+import ./helpers { field, line, points_at, rebalance, spots }
 
 data Checkpoint is Json, Bytes { layout: Layout<2>, owners: List<Worker> }
 
-const field = Region<2> { low: [0, 0], high: [100, 60] }
-const spots = [[10, 10], [40, 20], [10, 40], [40, 50], [60, 10], [90, 20], [60, 40], [90, 50]]
-const points = spots.map(at => Point<2> { at })
-
 // Worker 1 has left, of four.
 fn checkpoint() -> Checkpoint {
-  var layout = bisect.divide(field, points, [1; 4]), owners = layout.owners(points)
-  _ = layout.change_workers([1, 0, 1, 1], points, edit owners, 5)
+  var layout = bisect.divide(field, spots, [1; 4]), owners = layout.owners(spots)
+  _ = layout.change_workers([1, 0, 1, 1], spots, edit owners, 5)
   Checkpoint { layout, owners }
 }
 
@@ -26,20 +23,18 @@ test "a job goes on from its checkpoint" {
   expect job.layout.cell(0) == Region { low: [0, 0], high: [40, 60] }
   expect job.layout.cell(1).is_empty() and job.owners == checkpoint().owners
 
-  _ = job.layout.change_workers([1; 4], points, edit job.owners)
+  _ = job.layout.change_workers([1; 4], spots, edit job.owners)
   expect job.layout.cell(1) == Region { low: [0, 30], high: [41, 60] }
   expect job.owners == [0, 0, 1, 1, 2, 2, 3, 3]
 }
 
 fn ends_after_rebalance(edit layout: Layout<1>, positions: [Int]) -> List<Int> {
-  crowd = positions.map(x => Point<1> { at: [x] })
-  var owners = layout.owners(crowd)
-  _ = layout.rebalance(crowd, edit owners, 5)
+  _ = rebalance(edit layout, points_at(positions.map(x => (x, 1))), 5)
   layout.cells().map(cell => cell.high[0])
 }
 
 test "a cut that another has passed is saved, though no cell shows it" {
-  var layout = bisect.divide(Region<1> { low: [0], high: [100] }, [], [1; 4])
+  var layout = bisect.divide(line, [], [1; 4])
   expect ends_after_rebalance(edit layout, [5, 10]) == [10, 10, 75, 100]
 
   var restored = each(
@@ -86,7 +81,7 @@ const saved_hex = "857709f40ead170c3aab7a4301000382d0252084410041640243000102a2"
   + "029a6e95db0282dfc045dd0018190182dfc045dd001fffffffffffffff7f"
 
 test "the saved form stays the same, so that old checkpoints can be read" {
-  layout = bisect.divide(Region<1> { low: [0], high: [100] }, [], [1, 0, 3])
+  layout = bisect.divide(line, [], [1, 0, 3])
   expect json.encode(layout) == saved_json
   expect codec.hex(bytes.encode(layout)) == saved_hex
 }

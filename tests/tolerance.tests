@@ -1,27 +1,9 @@
 // A side of a cut is held to its share of its region's weight, and to its share of the whole box's.
-import bisect { Capacity, Layout, Migration, Percent, Point, Region, Weight }
-
-const line = Region<1> { low: [0], high: [100] }
-
-fn on_line(spots: [(Int, Weight)]) -> List<Point<1>> {
-  spots.map(((x, weight)) => Point<1> { at: [x], weight })
-}
-
-fn cuts(layout: Layout<1>) -> List<Int> { layout.cells()[1..].map(cell => cell.low[0]) }
-
-fn rebalance<n>(edit layout: Layout<n>, points: [Point<n>], tolerance: Percent) -> List<Migration> {
-  var owners = layout.owners(points)
-  layout.rebalance(points, edit owners, tolerance)
-}
-
-fn loads<n>(layout: Layout<n>, points: [Point<n>]) -> List<Int> {
-  var totals = layout.capacities.map(_ => 0)
-  for index, owner in layout.owners(points) { totals[owner] += points[index].weight }
-  totals
-}
+import bisect { Capacity, Migration, Point, Region }
+import ./helpers { cuts, line, loads, points_at, rebalance }
 
 // The first half is 4% over its share, and the first quarter is 8% over.
-const lopsided = on_line([(10, 104), (20, 4), (30, 100), (60, 96), (90, 96)])
+const lopsided = points_at([(10, 104), (20, 4), (30, 100), (60, 96), (90, 96)])
 
 test "a cut moves if a side is over its share of the whole box" {
   tolerance = each(5, 7)
@@ -50,7 +32,7 @@ test "a side may be over its share of the whole box by exactly the tolerance" {
 }
 
 test "a cut moves if a side is over its share of its region alone" {
-  points = on_line([(10, 104), (30, 104), (60, 96), (70, 8), (90, 88)])
+  points = points_at([(10, 104), (30, 104), (60, 96), (70, 8), (90, 88)])
   var layout = bisect.divide(line, [], [1; 4])
   expect rebalance(edit layout, points, 5) == [Migration { point: 3, from: 2, to: 3 }]
   expect cuts(layout) == [25, 50, 70]
@@ -84,9 +66,9 @@ test "the tolerance doesn't add up over ten levels of cuts" {
 test "a worker with no capacity gains no space when the one beside it is overloaded" {
   (capacities, idle) = each(([1, 0, 1, 1], 1), ([0, 1, 1, 1], 0))
   var layout = bisect.divide(line, [], capacities.map(capacity => Capacity(capacity)))
-  expect rebalance(edit layout, on_line([(10, 3), (50, 2), (90, 2)]), 5) == []
+  expect rebalance(edit layout, points_at([(10, 3), (50, 2), (90, 2)]), 5) == []
 
   // Its cut was unbalanced there, and must still shut it out once the region has grown.
-  _ = rebalance(edit layout, on_line([(70, 1), (80, 1), (90, 1)]), 5)
+  _ = rebalance(edit layout, points_at([(70, 1), (80, 1), (90, 1)]), 5)
   expect layout.cell(idle).is_empty()
 }

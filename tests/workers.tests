@@ -1,27 +1,18 @@
 // Workers join, leave and change capacity.
-import bisect { Capacity, Layout, Migration, Percent, Point, Region, Worker }
-
-fn rectangle(left: Int, top: Int, right: Int, bottom: Int) -> Region<2> {
-  Region { low: [left, top], high: [right, bottom] }
-}
-
-const field = rectangle(0, 0, 100, 60)
-const spots = [[10, 10], [40, 20], [10, 40], [40, 50], [60, 10], [90, 20], [60, 40], [90, 50]]
+import bisect { Capacity, Layout, Migration, Percent, Point, Worker }
+import ./helpers { field, move, rectangle, spots }
 
 // What a caller keeps between calls.
 data Job { layout: Layout<2>, points: List<Point<2>>, owners: List<Worker> }
 
 fn start(capacities: [Capacity]) -> Job {
-  points = spots.map(at => Point<2> { at })
-  layout = bisect.divide(field, points, capacities)
-  Job { owners: layout.owners(points), layout, points }
+  layout = bisect.divide(field, spots, capacities)
+  Job { owners: layout.owners(spots), layout, points: spots }
 }
 
 fn Job.change(edit self, capacities: [Capacity], tolerance: Percent = 5) -> List<Migration> {
   @layout.change_workers(capacities, @points, edit @owners, tolerance)
 }
-
-fn move(point: Size, from: Worker, to: Worker) -> Migration { Migration { point, from, to } }
 
 test "four workers start with a quarter each" {
   job = start([1; 4])
