@@ -16,6 +16,10 @@ pub const spots: List<Point<2>> = [
   point(90, 50),
 ]
 
+// Between capacities of 1 and 9, the small worker is busier with the second point than the large
+// one is.
+pub const three_points = [point(5, 0, 4), point(20, 0, 11), point(90, 0, 85)]
+
 pub fn rectangle(left: Int, top: Int, right: Int, bottom: Int) -> Region<2> {
   Region { low: [left, top], high: [right, bottom] }
 }
@@ -43,6 +47,9 @@ pub fn rebalance<n>(
 
 // Returns where each cell but the first begins.
 pub fn cuts(layout: Layout<1>) -> List<Int> { layout.cells()[1..].map(cell => cell.low[0]) }
+
+// Returns where worker 0's cell ends on the first axis.
+pub fn cut_of(layout: Layout<2>) -> Int { layout.cell(0).high[0] }
 
 // Returns the weight that each worker has.
 pub fn loads<n>(layout: Layout<n>, points: [Point<n>]) -> List<Int> {
