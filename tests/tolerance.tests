@@ -1,6 +1,47 @@
 // A side of a cut is held to its share of its region's weight, and to its share of the whole box's.
 import bisect { Capacity, Migration, Point, Region }
-import ./helpers { cuts, line, loads, points_at, rebalance }
+import ./helpers { cuts, field, line, loads, point, points_at, rebalance }
+
+test "a side may be over its share by exactly the tolerance" {
+  points = [point(10, 0, 100), point(40, 0, 5), point(90, 0, 95)]
+  tolerance = each(4, 5, Int.max_value())
+  var layout = bisect.divide(field, [], [1, 1]), owners = layout.owners(points)
+  expect layout.rebalance(points, edit owners, tolerance).size == Int(tolerance == 4)
+}
+
+test "unless the caller says otherwise, the tolerance is 5 percent and a point weighs 1" {
+  excess = each(50, 51)
+  points = [
+    point(10, 0, 999),
+    Point { at: [20, 0] },
+    point(40, 0, excess),
+    point(90, 0, 1000 - excess),
+  ]
+  var layout = bisect.divide(field, [], [1, 1]), owners = layout.owners(points)
+  expect layout.rebalance(points, edit owners).size == Int(excess == 51)
+  expect points[1].weight == 1
+}
+
+test "a change of workers has the same default tolerance" {
+  excess = each(50, 51)
+  points = [point(10, 0, 1000), point(40, 0, excess), point(90, 0, 1000 - excess)]
+  var layout = bisect.divide(field, [], [1, 1]), owners = layout.owners(points)
+  expect layout.change_workers([2, 2], points, edit owners).size == Int(excess == 51)
+}
+
+test "the largest tolerance allows the largest excess" {
+  half = Int.max_value() / 2
+  points = [point(10, 0, half), point(20, 0, half)]
+  var layout = bisect.divide(field, [], [half, half]), owners = layout.owners(points)
+  expect layout.rebalance(points, edit owners, Int.max_value()) == []
+}
+
+test "a small worker can stay idle while the large one is within the tolerance" {
+  points = List.filled_by(50, x => point(x, 0))
+  var layout = bisect.divide(field, [], [20, 1]), owners = layout.owners(points)
+  _ = layout.rebalance(points, edit owners)
+  expect loads(layout, points) == [50, 0]
+}
 
 // The first half is 4% over its share, and the first quarter is 8% over.
 const lopsided = points_at([(10, 104), (20, 4), (30, 100), (60, 96), (90, 96)])
@@ -22,7 +63,7 @@ test "a change of workers holds each side to its share of the whole box too" {
 
 test "a side may be over its share of the whole box by exactly the tolerance" {
   (scale, capacity) = each((1, 1), (10.pow(16), 10.pow(18)))
-  var points = lopsided.map(point => Point { ..point, weight: point.weight * scale })
+  var points = lopsided.map(spot => Point { ..spot, weight: spot.weight * scale })
   var layout = bisect.divide(line, [], [capacity; 4])
   expect rebalance(edit layout, points, 8) == [] and cuts(layout) == [25, 50, 75]
 

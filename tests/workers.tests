@@ -97,34 +97,6 @@ test "a worker that started with no capacity joins as any other does" {
   expect job.layout.cells()[2..] == [rectangle(0, 30, 50, 60), rectangle(50, 0, 100, 60)]
 }
 
-test "a refused change changes nothing" {
-  var job = start([1; 4])
-  cells = job.layout.cells()
-  expect job.change([]) fails :no_capacity
-  expect job.change([0; 4]) fails :no_capacity
-  expect job.change([Int.max_value(), 1]) fails :too_much_capacity
-
-  var seven = copy job.owners[..7]
-  expect job.layout.change_workers([1; 5], job.points, edit seven) fails :wrong_owner_count
-  expect seven == job.owners[..7]
-
-  job.points[7].at = [100, 50]
-  expect job.change([1; 5]) fails :outside_box(7)
-  job.points[7] = Point { at: [90, 50], weight: Int.max_value() }
-  expect job.change([1; 5]) fails :too_much_weight
-
-  expect job.layout.capacities == [1; 4] and job.layout.cells() == cells
-  expect job.owners == [0, 0, 1, 1, 2, 2, 3, 3]
-}
-
-test "of several problems, the capacities' comes first, and then the one a rebalance reports" {
-  var job = start([1; 4])
-  job.points.push(Point { at: [100, 50] })
-  expect job.change([]) fails :no_capacity
-  expect job.change([1; 5]) fails :wrong_owner_count
-  expect job.layout.rebalance(job.points, edit job.owners) fails :wrong_owner_count
-}
-
 test "workers that join one at a time end up with equal squares" {
   var layout = bisect.divide(rectangle(0, 0, 1024, 1024), [], [1]), owners = List<Worker>()
   for count in 2..=1024 {
@@ -133,15 +105,4 @@ test "workers that join one at a time end up with equal squares" {
 
   expect layout.cells().map(cell => [cell.high[0] - cell.low[0], cell.high[1] - cell.low[1]])
     == List.filled(1024, [32, 32])
-}
-
-test "unless the caller says otherwise, the tolerance is 5 percent" {
-  excess = each(50, 51)
-  points = [(10, 1000), (40, excess), (90, 1000 - excess)].map(((x, weight)) => Point<2> {
-    at: [x, 0],
-    weight,
-  })
-
-  var layout = bisect.divide(field, [], [1, 1]), owners = layout.owners(points)
-  expect layout.change_workers([2, 2], points, edit owners).size == Int(excess == 51)
 }

@@ -1,5 +1,6 @@
-// Neighbors across edges that wrap around.
+// Which cells touch, inside the box and across edges that wrap around.
 import bisect { Contact, Layout, Point, Region, Worker }
+import ./helpers { field }
 
 const only_x = [true, false]
 const only_y = [false, true]
@@ -9,6 +10,24 @@ const both = [true, true]
 // [5, 7, 13, 15].
 fn grid() -> Layout<2> {
   bisect.divide(Region<2> { low: [0, 0], high: [100, 100] }, [], [1; 16])
+}
+
+test "cells that meet at a corner are neighbors only if that's asked for" {
+  layout = bisect.divide(field, [], [1, 1, 1, 1])
+  expect layout.neighbors(0) == [1, 2] and layout.neighbors(3) == [1, 2]
+  expect layout.neighbors(0, :anywhere) == [1, 2, 3]
+}
+
+test "an empty cell has no neighbors, and doesn't keep others apart" {
+  layout = bisect.divide(field, [], [1, 0, 1])
+  expect layout.neighbors(1, each(:face, :anywhere)) == []
+  expect layout.neighbors(0) == [2] and layout.neighbors(2) == [0]
+}
+
+test "in three dimensions, an edge isn't a face" {
+  layout = bisect.divide(Region<3> { low: [0, 0, 0], high: [8, 8, 8] }, [], [1; 8])
+  expect layout.neighbors(0) == [1, 2, 4]
+  expect layout.neighbors(0, :anywhere) == [1, 2, 3, 4, 5, 6, 7]
 }
 
 test "each axis wraps only when that's asked for" {
