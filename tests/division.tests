@@ -1,6 +1,6 @@
 // Where fresh cuts go, and which cell has each position.
 import bisect { divide }
-import ./helpers { cut_of, field, loads, point, rectangle, three_points }
+import ./helpers { cut_of, field, line, loads, point, points_at, rectangle, three_points }
 
 test "a crowd gets small cells" {
   points = [point(1, 1), point(2, 50), point(3, 2), point(90, 55)]
@@ -17,6 +17,11 @@ test "a crowd gets small cells" {
 test "with no weight, the space is divided by capacity" {
   layout = divide(field, [], [1, 3])
   expect layout.cells() == [rectangle(0, 0, 25, 60), rectangle(25, 0, 100, 60)]
+}
+
+test "of an odd number of workers, the extra one goes below the cut" {
+  expect divide(rectangle(0, 0, 100, 90), [], [1, 1, 1]).cells()
+    == [rectangle(0, 0, 67, 45), rectangle(0, 45, 67, 90), rectangle(67, 0, 100, 90)]
 }
 
 test "one worker has the whole box" { expect divide(field, [point(5, 5)], [7]).cells() == [field] }
@@ -96,4 +101,9 @@ test "a cut along a row of points gives the whole row to one side" {
   road = List.filled_by(1000, x => point(x, 500))
   layout = divide(rectangle(0, 0, 1000, 1000), road, [1; 64])
   expect loads(layout, road).filter(load => load > 0) == [125; 8]
+}
+
+test "one heavy point at the small workers' end can idle them all" {
+  points = points_at(List.filled_by(100, x => (Int(x), if x == 99 { 100 } else { 1 })))
+  expect divide(line, points, [8] + [1; 8]).owners(points) == [0; 100]
 }

@@ -1,6 +1,6 @@
 // Which input is refused, with which problem, and what a refused call leaves behind.
 import bisect { Problem, Worker, divide }
-import ./helpers { field, point, rectangle, spots }
+import ./helpers { field, line, point, points_at, rectangle, spots }
 
 test "bad input is refused" {
   expect divide(rectangle(0, 5, 10, 5), [], [1]) fails :empty_box
@@ -10,6 +10,26 @@ test "bad input is refused" {
   expect divide(field, [point(0, 0, Int.max_value()), point(1, 1)], [1]) fails :too_much_weight
   expect divide(field, [point(0, 0), point(100, 0)], [1]) fails :outside_box(1)
   expect divide(field, [], [1]).owners([point(0, 0), point(0, -1)]) fails :outside_box(1)
+}
+
+test "every call reports the first point that's outside the box" {
+  var layout = divide(line, [], [1, 1]), owners: List<Worker> = [0, 0, 0]
+  strays = points_at([(10, 1), (100, 1), (-1, 1)])
+  expect divide(line, strays, [1, 1]) fails :outside_box(1)
+  expect layout.owners(strays) fails :outside_box(1)
+  expect layout.rebalance(strays, edit owners) fails :outside_box(1)
+  expect layout.reassign(strays, edit owners) fails :outside_box(1)
+  expect layout.change_workers([1, 1], strays, edit owners) fails :outside_box(1)
+}
+
+test "finding owners ignores the weights, and reassigning doesn't" {
+  layout = divide(line, [], [1, 1])
+  heavy = points_at([(10, Int.max_value()), (60, 1)])
+  expect layout.owners(heavy) == [0, 1]
+
+  var owners: List<Worker> = [1, 0]
+  expect layout.reassign(heavy, edit owners) fails :too_much_weight
+  expect owners == [1, 0]
 }
 
 test "a refused call changes nothing" {

@@ -86,6 +86,15 @@ test "the saved form stays the same, so that old checkpoints can be read" {
   expect codec.hex(bytes.encode(layout)) == saved_hex
 }
 
+test "a layout with no cuts is saved" {
+  var layout = bisect.divide(line, [], [1; 16]), owners = List<Worker>()
+  _ = layout.change_workers([0, 1], [], edit owners)
+  text = json.encode(layout)
+  expect text
+    == `{"box":{"low":[0],"high":[100]},"capacities":[0,1],"forks":[],"levels":4,"workers":[1]}`
+  expect json.decode<Layout<1>>(text).cells() == [Region { low: [0], high: [0] }, line]
+}
+
 fn is_read_with(part: Str, replacement: Str) -> Bool {
   expect saved_json.contains(part)
   json.try_decode<Layout<1>>(saved_json.replace(part, replacement)) is not none

@@ -1,6 +1,6 @@
 // Workers join, leave and change capacity.
 import bisect { Capacity, Layout, Migration, Percent, Point, Worker }
-import ./helpers { field, move, rectangle, spots }
+import ./helpers { field, line, move, point, points_at, rectangle, spots }
 
 // What a caller keeps between calls.
 data Job { layout: Layout<2>, points: List<Point<2>>, owners: List<Worker> }
@@ -95,6 +95,34 @@ test "a worker that started with no capacity joins as any other does" {
   _ = job.change([1, 0, 1, 1], 100)
   expect job.layout.cell(0) == rectangle(0, 0, 50, 30)
   expect job.layout.cells()[2..] == [rectangle(0, 30, 50, 60), rectangle(50, 0, 100, 60)]
+}
+
+test "a drained worker may not get its old points back" {
+  points = points_at([(10, 1), (50, 1), (90, 1)])
+  var layout = bisect.divide(line, points, [1, 1, 1]), owners = layout.owners(points)
+  expect owners == [0, 1, 2]
+  _ = layout.change_workers([0, 1, 1], points, edit owners)
+  expect owners == [1, 1, 2]
+  _ = layout.change_workers([1, 1, 1], points, edit owners)
+  expect owners == [1, 0, 2]
+}
+
+test "joining where there's no weight can give uneven cells" {
+  var layout = bisect.divide(line, [], [1]), owners = List<Worker>()
+  _ = layout.change_workers([1, 1, 1], [], edit owners)
+  expect layout.cells().map(cell => (cell.low[0], cell.high[0])) == [(0, 25), (50, 100), (25, 50)]
+}
+
+test "one change can leave thin cells" {
+  points = List.filled_by(10_000, index => point(5 + index / 100 * 10, 5 + index % 100 * 10))
+  var layout = bisect.divide(rectangle(0, 0, 1000, 1000), points, [1; 64])
+  var owners = layout.owners(points)
+  staying = [0, 2, 8, 10, 32, 34, 40, 42]
+  capacities = List.filled_by(64, worker => Capacity(Int(staying.has(worker))))
+  _ = layout.change_workers(capacities, points, edit owners)
+  for index, worker in staying {
+    expect layout.cell(worker) == rectangle(125 * index, 0, 125 * (index + 1), 1000)
+  }
 }
 
 test "workers that join one at a time end up with equal squares" {
