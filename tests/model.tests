@@ -1,11 +1,9 @@
-// Compares the package with a slow model, in boxes small enough to try every position. The model is
-// written from the rules in NOTES.md and README.md, and uses only the package's plain types.
-import bisect { Capacity, Layout, Migration, Point, Region }
-import bytes
-import json
-import random
+// A slow model of the package, for boxes small enough to try every position. It's written from the
+// rules in NOTES.md and README.md, and uses only the package's plain types, so that a slip in the
+// package can't change it too.
+import bisect { Capacity, Point, Region }
 
-type Tree = worker(Int) | cut(Node)
+pub type Tree = worker(Int) | cut(Node)
 data Node { axis: Int, position: Int, below: Tree, above: Tree }
 
 // What one cut has to balance.
@@ -19,7 +17,7 @@ fn Task.above<n>(self, position: Int) -> List<Point<n>> {
   @points.filter(point => point.at[@axis] >= position)
 }
 
-fn weight_of<n>(points: [Point<n>]) -> Int { points.sum(point => point.weight) }
+pub fn weight_of<n>(points: [Point<n>]) -> Int { points.sum(point => point.weight) }
 
 // A side's weight divided by its capacity. With no capacity, any weight takes forever.
 fn Task.busyness<n>(self, side: [Point<n>], capacity: Int) -> Int {
@@ -60,7 +58,7 @@ fn Task.proportional<n>(self, low: Int, high: Int) -> Int {
   low + part.clamp(1, high - low - 1)
 }
 
-fn fresh<n>(region: Region<n>, points: [Point<n>], capacities: [Capacity], first: Int) -> Tree {
+pub fn fresh<n>(region: Region<n>, points: [Point<n>], capacities: [Capacity], first: Int) -> Tree {
   if capacities.size == 1 { return :worker(first) }
   axis = List.filled_by(n, i => i).sorted_by(i => region.low[i] - region.high[i])[0]
   (low, high) = (region.low[axis], region.high[axis])
@@ -101,7 +99,7 @@ fn task<n>(node: Node, points: [Point<n>], capacities: [Capacity]) -> Task<n> {
   }
 }
 
-fn shifted<n>(
+pub fn shifted<n>(
   tree: Tree,
   box: Region<n>,
   points: [Point<n>],
@@ -129,7 +127,7 @@ fn shifted<n>(
   :cut(Node { axis: node.axis, position, below, above })
 }
 
-fn active(capacities: [Capacity]) -> List<Int> {
+pub fn active(capacities: [Capacity]) -> List<Int> {
   List.filled_by(capacities.size, i => Int(i)).filter(worker => capacities[worker] > 0)
 }
 
@@ -175,7 +173,7 @@ fn joined<n>(
 }
 
 // Replaces, leaves and joins, with the joiners entering one at a time.
-fn regrouped<n>(
+pub fn regrouped<n>(
   tree: Tree,
   box: Region<n>,
   points: [Point<n>],
@@ -197,215 +195,13 @@ fn regrouped<n>(
   next
 }
 
-fn depth(tree: Tree) -> Int {
+pub fn depth(tree: Tree) -> Int {
   if tree is :cut(node) { 1 + max(depth(node.below), depth(node.above)) } else { 0 }
 }
 
-fn owner_of<n>(tree: Tree, at: [Int; n]) -> Int {
+pub fn owner_of<n>(tree: Tree, at: [Int; n]) -> Int {
   match tree {
     :worker(worker) => worker
     :cut(node) => owner_of(if at[node.axis] < node.position { node.below } else { node.above }, at)
   }
-}
-
-fn positions_in<n>(region: Region<n>) -> List<[Int; n]> {
-  var positions = [region.low].list()
-  for axis in 0..n {
-    positions = positions.flat_map(
-      start => List.filled_by(region.high[axis] - start[axis], step => {
-        var at = start
-        at[axis] += step
-        at
-      })
-    )
-  }
-
-  positions
-}
-
-fn expect_same<n>(layout: Layout<n>, model: Tree, box: Region<n>, edit rng: random.Rng) {
-  cells = layout.cells()
-  positions = positions_in(box)
-  expect cells.sum(cell => positions_in(cell).size) == positions.size
-  for cell in cells {
-    for axis in 0..n {
-      expect box.low[axis] <= cell.low[axis] <= cell.high[axis] <= box.high[axis]
-    }
-  }
-
-  for at in positions {
-    owner = owner_of(model, at)
-    expect layout.owner(at) == owner and cells[owner].contains(at)
-    expect layout.capacities[owner] > 0
-  }
-
-  var wraps = [false; n]
-  expect_same_neighbors(layout, model, box, wraps)
-  for edit does_wrap in wraps { does_wrap = rng.below(3) > 0 }
-  expect_same_neighbors(layout, model, box, wraps)
-}
-
-// Takes every step from every position. A step off an edge that wraps arrives at the opposite one.
-fn expect_same_neighbors<n>(layout: Layout<n>, model: Tree, box: Region<n>, wraps: [Bool; n]) {
-  var across_faces = layout.capacities.map(_ => Set<Int>()), anywhere = copy across_faces
-  steps = positions_in(Region<n> { low: [-1; n], high: [2; n] })
-  for at in positions_in(box) {
-    owner = owner_of(model, at)
-    for step in steps {
-      var next = copy at
-      for axis in 0..n {
-        next[axis] += step[axis]
-        (low, high) = (box.low[axis], box.high[axis])
-        if wraps[axis] { next[axis] = low + (next[axis] - low).floor_mod(high - low) }
-      }
-
-      other = owner_of(model, next)
-      if other == owner or not box.contains(next) { continue }
-      anywhere[owner].add(other)
-      if step.count(part => part != 0) == 1 { across_faces[owner].add(other) }
-    }
-  }
-
-  for worker in 0..layout.capacities.size {
-    expect layout.neighbors(worker, :face, wraps) == across_faces[worker].keys().sorted()
-    expect layout.neighbors(worker, :anywhere, wraps) == anywhere[worker].keys().sorted()
-  }
-}
-
-// Checks what a change of workers must leave alone, without the model's help.
-fn expect_no_needless_moves<n>(
-  layout: Layout<n>,
-  next: [Capacity],
-  points: [Point<n>],
-  tolerance: Int,
-) {
-  var unmoved = copy layout, unchanged = copy layout, rebalanced = copy layout
-  var owners = layout.owners(points)
-  _ = unmoved.change_workers(next, points, edit owners, Int.max_value())
-  _ = unchanged.change_workers(layout.capacities, points, edit owners, tolerance)
-  _ = rebalanced.rebalance(points, edit owners, tolerance)
-
-  staying = active(layout.capacities).filter(worker => active(next).has(worker))
-  for at in positions_in(layout.box) {
-    (from, to) = (layout.owner(at) else never, unmoved.owner(at) else never)
-    expect from == to or not (staying.has(from) and staying.has(to))
-    expect unchanged.owner(at) == rebalanced.owner(at)
-  }
-}
-
-fn scattered<n>(box: Region<n>, edit rng: random.Rng) -> Point<n> {
-  var at = box.low
-  for axis in 0..n { at[axis] += rng.below(box.high[axis] - box.low[axis]) }
-  Point { at, weight: rng.below(if rng.below(8) == 0 { 50 } else { 4 }) }
-}
-
-// Returns the same capacities, or a few changes to them, or a whole new list.
-fn altered(capacities: [Capacity], edit rng: random.Rng) -> List<Capacity> {
-  var next = copy capacities
-  if rng.below(4) == 0 { next = List.filled_by(1 + rng.below(17), _ => rng.below(4)) }
-  for _ in 0..rng.below(4) {
-    match rng.below(4) {
-      0 => next.push(rng.below(5))
-      1 => next.truncate(max(next.size - 1, 1))
-      2 => next[rng.below(next.size)] = 0
-      else => next[rng.below(next.size)] = rng.below(5)
-    }
-  }
-
-  if next.sum() == 0 { next[rng.below(next.size)] = 1 }
-  next
-}
-
-// Divides a random box, and then rebalances it as points move, arrive and leave. After three rounds
-// of that, the workers come and go too. Now and then, it goes on from a saved copy of the layout.
-fn follow_model<n>(longest_side: Int, edit rng: random.Rng) {
-  var box = Region<n> { low: [0; n], high: [0; n] }
-  for axis in 0..n {
-    box.low[axis] = rng.below(9) - 6
-    box.high[axis] = box.low[axis] + 1 + rng.below(longest_side)
-  }
-
-  var capacities: List<Capacity> = List.filled_by(1 + rng.below(11), _ => rng.below(5))
-  capacities[rng.below(capacities.size)] += 1
-  var points = List.filled_by(rng.below(30), _ => scattered(box, edit rng))
-  var layout = bisect.divide(box, points, capacities), model = fresh(box, points, capacities, 0)
-  var owners = layout.owners(points), longest_list = capacities.size
-  expect_same(layout, model, box, edit rng)
-
-  for round in 0..10 {
-    match rng.below(4) {
-      0 => layout = json.decode<Layout<n>>(json.encode(layout))
-      1 => layout = bytes.try_decode<Layout<n>>(bytes.encode(layout)) else panic("it was refused")
-      else => {}
-    }
-
-    expect owners == points.map(point => owner_of(model, point.at))
-    for edit point in points {
-      if rng.below(3) == 0 { point = scattered(box, edit rng) }
-    }
-
-    kept = max(points.size - rng.below(4), 0)
-    points.truncate(kept)
-    owners.truncate(kept)
-    for _ in 0..rng.below(4) {
-      point = scattered(box, edit rng)
-      points.push(point)
-      owners.push(owner_of(model, point.at))
-    }
-
-    var tolerance = [0, 5, 25, 150][rng.below(4)]
-    is_change = round >= 3 and rng.below(4) > 0
-    if is_change {
-      next = altered(capacities, edit rng)
-      expect_no_needless_moves(layout, next, points, tolerance)
-      model = regrouped(model, box, points, capacities, next)
-      capacities = next
-      longest_list = max(longest_list, capacities.size)
-      expect 1 << depth(model) < 2 * longest_list
-
-      // A rebalance could hide a joiner's cut that was in the wrong position.
-      if rng.below(3) == 0 { tolerance = Int.max_value() }
-    }
-
-    model = shifted(model, box, points, capacities, weight_of(points), tolerance)
-    expected = List.filled_by(points.size, point => {
-      Migration { point, from: owners[point], to: owner_of(model, points[point].at) }
-    })
-
-    migrations = if is_change {
-      layout.change_workers(capacities, points, edit owners, tolerance)
-    } else {
-      layout.rebalance(points, edit owners, tolerance)
-    }
-
-    expect migrations == expected.filter(move => move.from != move.to)
-    expect layout.capacities == capacities and layout.cells().size == capacities.size
-    expect layout.owners(points) == owners and layout.reassign(points, edit owners) == []
-    expect_same(layout, model, box, edit rng)
-
-    // Cuts don't dither, and nobody is given work that they have no capacity for.
-    cells = layout.cells()
-    expect layout.rebalance(points, edit owners, tolerance) == [] and layout.cells() == cells
-    for index, point in points { expect point.weight == 0 or capacities[owners[index]] > 0 }
-  }
-}
-
-test "it follows the model on a line" (seed: u64) {
-  var rng = random.new(seed)
-  follow_model<1>(300, edit rng)
-}
-
-test "it follows the model in a plane" (seed: u64) {
-  var rng = random.new(seed)
-  follow_model<2>(12, edit rng)
-}
-
-test "it follows the model in space" (seed: u64) {
-  var rng = random.new(seed)
-  follow_model<3>(5, edit rng)
-}
-
-test "it follows the model in four dimensions" (seed: u64) {
-  var rng = random.new(seed)
-  follow_model<4>(3, edit rng)
 }
