@@ -173,6 +173,42 @@ pub spec fn is_nearest<n>(
   }
 }
 
+// The position lies between the preferred one and any other that balances as well.
+pub spec fn is_on_the_way<n>(
+  points: [Point<n>],
+  axis: Int,
+  position: Int,
+  shares: Shares,
+  preferred: Int,
+) -> Bool {
+  require 0 <= axis < n
+
+  every other: Int {
+    if peak_busyness(points, axis, other, shares.below, shares.above)
+        <= peak_busyness(points, axis, position, shares.below, shares.above) {
+      min(preferred, other) <= position <= max(preferred, other)
+    }
+  }
+}
+
+// If both sides have capacity, no position that leaves room divides the side more nearly by it.
+pub spec fn divides_by_capacity<n>(
+  region: Region<n>,
+  axis: Int,
+  position: Int,
+  shares: Shares,
+) -> Bool {
+  require 0 <= axis < n
+
+  shares.below == 0 or shares.above == 0 or every other: Int {
+    if leaves_room(region, axis, other) {
+      leaves_room(region, axis, position)
+        and disproportion(region, axis, position, shares.below, shares.above)
+          <= disproportion(region, axis, other, shares.below, shares.above)
+    }
+  }
+}
+
 // Of the positions that balance the weight as well and leave room, the cut is the nearest to
 // dividing the region's side by capacity. It leaves room itself, if any of them does.
 pub spec fn shares_space<n>(

@@ -1,54 +1,11 @@
-// A generic function is proved for the sizes that the package calls it with. These calls have
-// everything proved in one to four dimensions.
+// Rules that users rely on, and that no single call can claim, such as those that compare two
+// calls. The file ends with the calls that have the whole package proved in one to four dimensions.
 import bytes
 import json
 import ./balance { Allowance, Shares }
 import ./bisect { Capacity, Contact, Layout, Percent, Point, Region, Worker }
 import ./space { Cut, Wrapping }
 import ./tree
-
-pub fn use_1d(box: Region<1>, points: [Point<1>], capacities: [Capacity]) {
-  use_everything(box, points, capacities)
-}
-
-pub fn use_2d(box: Region<2>, points: [Point<2>], capacities: [Capacity]) {
-  use_everything(box, points, capacities)
-}
-
-pub fn use_3d(box: Region<3>, points: [Point<3>], capacities: [Capacity]) {
-  use_everything(box, points, capacities)
-}
-
-pub fn use_4d(box: Region<4>, points: [Point<4>], capacities: [Capacity]) {
-  use_everything(box, points, capacities)
-}
-
-// This is `pub` so that the prover doesn't list its generic form as unused code that it can't read.
-pub fn use_everything<n>(box: Region<n>, points: [Point<n>], capacities: [Capacity]) {
-  var layout = bisect.divide(box, points, capacities)
-  _ = "{box} {points}"
-  _ = layout.cells()
-  _ = layout.neighbors(0)
-  var owners = layout.owners(points)
-  _ = layout.rebalance(points, edit owners)
-  _ = layout.reassign(points, edit owners)
-  _ = layout.change_workers(capacities, points, edit owners)
-  _ = rebalancing_again_changes_nothing(edit layout, points, edit owners, 5)
-  _ = same_capacities_just_rebalance(layout, points, owners, 5, box.low)
-  _ = neighbors_are_mutual(layout, 0, 0, :face, [true; n])
-  _ = wrapping_takes_no_neighbor_away(layout, 0, 0, :face, [false; n], [true; n])
-  _ = owners_across_a_joined_edge_meet(layout, box.low, 0, :face, [true; n])
-  _ = every_layout_reads_back(layout)
-
-  // Any arguments will do, since a lemma is proved for all of them.
-  spec cut = Cut<n> { axis: 0, position: 0 }
-  spec shares = Shares { below: 1, above: 1 }
-  spec allowance = Allowance { tolerance: 5, weight: 1, capacity: 2 }
-
-  // It's here to be proved for each n.
-  proof moving_a_cut_helps(cut, cut, points, shares, allowance)
-  proof best_cut_is_least_over(cut, cut, points, shares, 5)  // So is this.
-}
 
 // If a rebalance succeeds, so does a second with the same points and tolerance, and it moves no
 // cell and no point.
@@ -192,4 +149,50 @@ pub proof fn best_cut_is_least_over<n>(
   // The other cut is under the limit that the tolerance sets, and the best is no busier.
   balance.tolerance_limits_busyness(points, other, shares, tolerance)
   balance.tolerance_limits_busyness(points, best, shares, tolerance)
+}
+
+// A generic function is proved for the sizes that the package calls it with, so these call
+// everything.
+
+pub fn use_1d(box: Region<1>, points: [Point<1>], capacities: [Capacity]) {
+  use_everything(box, points, capacities)
+}
+
+pub fn use_2d(box: Region<2>, points: [Point<2>], capacities: [Capacity]) {
+  use_everything(box, points, capacities)
+}
+
+pub fn use_3d(box: Region<3>, points: [Point<3>], capacities: [Capacity]) {
+  use_everything(box, points, capacities)
+}
+
+pub fn use_4d(box: Region<4>, points: [Point<4>], capacities: [Capacity]) {
+  use_everything(box, points, capacities)
+}
+
+// This is `pub` so that the prover doesn't list its generic form as unused code that it can't read.
+pub fn use_everything<n>(box: Region<n>, points: [Point<n>], capacities: [Capacity]) {
+  var layout = bisect.divide(box, points, capacities)
+  _ = "{box} {points}"
+  _ = layout.cells()
+  _ = layout.neighbors(0)
+  var owners = layout.owners(points)
+  _ = layout.rebalance(points, edit owners)
+  _ = layout.reassign(points, edit owners)
+  _ = layout.change_workers(capacities, points, edit owners)
+  _ = rebalancing_again_changes_nothing(edit layout, points, edit owners, 5)
+  _ = same_capacities_just_rebalance(layout, points, owners, 5, box.low)
+  _ = neighbors_are_mutual(layout, 0, 0, :face, [true; n])
+  _ = wrapping_takes_no_neighbor_away(layout, 0, 0, :face, [false; n], [true; n])
+  _ = owners_across_a_joined_edge_meet(layout, box.low, 0, :face, [true; n])
+  _ = every_layout_reads_back(layout)
+
+  // Any arguments will do, since a lemma is proved for all of them.
+  spec cut = Cut<n> { axis: 0, position: 0 }
+  spec shares = Shares { below: 1, above: 1 }
+  spec allowance = Allowance { tolerance: 5, weight: 1, capacity: 2 }
+
+  // It's here to be proved for each n.
+  proof moving_a_cut_helps(cut, cut, points, shares, allowance)
+  proof best_cut_is_least_over(cut, cut, points, shares, 5)  // So is this.
 }

@@ -157,6 +157,27 @@ pub spec fn joins(worker: Int, before: [Capacity], after: [Capacity]) -> Bool {
   (before.get(worker) else 0) == 0 and (after.get(worker) else 0) > 0
 }
 
+spec fn are_joiners(joiners: [Member], before: [Capacity], after: [Capacity]) -> Bool {
+  are_listed(joiners, after)
+    and (every joiner in joiners { joins(joiner.worker, before, after) })
+    and every worker in 0..after.size {
+      if joins(worker, before, after) { has_worker(joiners, worker) }
+    }
+}
+
+spec fn is_vacated(
+  placed: [Member],
+  members: [Member],
+  before: [Capacity],
+  after: [Capacity],
+) -> Bool {
+  placed.size == members.size and every place in 0..members.size {
+    worker = members[place].worker
+    placed[place].worker == worker
+      and placed[place].capacity == if stays(worker, before, after) { after[worker] } else { 0 }
+  }
+}
+
 // Each member is a listed worker with its own capacity, and none is there twice.
 spec fn are_listed(members: [Member], capacities: [Capacity]) -> Bool {
   members.all_distinct(member => member.worker) and every member in members {

@@ -1,4 +1,6 @@
 // Points, boxes and the cuts that divide them, in n dimensions.
+part proofs/space
+
 import format { Coded }
 
 pub type Weight = Int where it >= 0
@@ -129,36 +131,6 @@ pub fn Wrapping.joins<n>(self, a: Region<n>, b: Region<n>, axis: Size) -> Bool {
   @wraps[axis]
     and ((a.low[axis] <= low < a.high[axis] and b.low[axis] < high <= b.high[axis])
       or (b.low[axis] <= low < b.high[axis] and a.low[axis] < high <= a.high[axis]))
-}
-
-// A step is still a step when more axes wrap.
-pub proof fn touching_lasts<n>(
-  a: Region<n>,
-  b: Region<n>,
-  contact: Contact,
-  fewer: Wrapping<n>,
-  more: Wrapping<n>,
-) {
-  require more.box == fewer.box, every axis in 0..n { more.wraps[axis] or not fewer.wraps[axis] }
-  claim if touches(a, b, contact, fewer) { touches(a, b, contact, more) }
-
-  if touches(a, b, contact, fewer) {
-    prove is_step(facing(a, b, fewer.box), facing(b, a, fewer.box), contact, more)
-  }
-}
-
-// A step can be taken backward.
-pub proof fn touching_is_mutual<n>(
-  a: Region<n>,
-  b: Region<n>,
-  contact: Contact,
-  wrapping: Wrapping<n>,
-) {
-  claim if touches(a, b, contact, wrapping) { touches(b, a, contact, wrapping) }
-
-  if touches(a, b, contact, wrapping) {
-    prove is_step(facing(b, a, wrapping.box), facing(a, b, wrapping.box), contact, wrapping)
-  }
 }
 
 // Both corners are within the whole or on its edge, and high is never below low.

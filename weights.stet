@@ -1,4 +1,6 @@
 // How the weight of some points lies along one axis.
+part proofs/weights
+
 import ./space { Point }
 
 // A `proved require` or a type's claim has to use these, and call no ordinary code, not even
@@ -131,15 +133,6 @@ pub spec fn weight_below<n>(points: [Point<n>], axis: Int, position: Int) -> Int
   claim 0 <= result <= total_weight(points)
 
   points.sum(point => if point.at[axis] < position { point.weight } else { 0 })
-}
-
-pub proof fn weight_only_grows<n>(points: [Point<n>], axis: Int, low: Int, high: Int) {
-  require 0 <= axis < n
-
-  about weight_below(points, axis, low), weight_below(points, axis, high)
-  claim if low <= high {
-    weight_below(points, axis, low) <= weight_below(points, axis, high)
-  }
 }
 
 spec fn are_buckets<n>(

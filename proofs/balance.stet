@@ -1,5 +1,5 @@
-// Facts about products, each on its own so that the search stays short. A program that imports the
-// package has to find these proofs again.
+// Lemmas about where one cut belongs. Each fact about products stands alone so that the search
+// stays short, since a program that imports the package has to find these proofs again.
 part of balance
 
 // If a side has no capacity, a cut that's beyond every point gives it no weight.
@@ -102,42 +102,6 @@ proof fn calmer_split_fits(
   require max(calm * above, (total - calm) * below) <= max(busy * above, (total - busy) * below)
   require busy * scale <= limit * below, (total - busy) * scale <= limit * above
   claim calm * scale <= limit * below and (total - calm) * scale <= limit * above
-}
-
-// The position lies between the preferred one and any other that balances as well.
-pub spec fn is_on_the_way<n>(
-  points: [Point<n>],
-  axis: Int,
-  position: Int,
-  shares: Shares,
-  preferred: Int,
-) -> Bool {
-  require 0 <= axis < n
-
-  every other: Int {
-    if peak_busyness(points, axis, other, shares.below, shares.above)
-        <= peak_busyness(points, axis, position, shares.below, shares.above) {
-      min(preferred, other) <= position <= max(preferred, other)
-    }
-  }
-}
-
-// If both sides have capacity, no position that leaves room divides the side more nearly by it.
-pub spec fn divides_by_capacity<n>(
-  region: Region<n>,
-  axis: Int,
-  position: Int,
-  shares: Shares,
-) -> Bool {
-  require 0 <= axis < n
-
-  shares.below == 0 or shares.above == 0 or every other: Int {
-    if leaves_room(region, axis, other) {
-      leaves_room(region, axis, position)
-        and disproportion(region, axis, position, shares.below, shares.above)
-          <= disproportion(region, axis, other, shares.below, shares.above)
-    }
-  }
 }
 
 // The space is shared less fairly with every step away from the preferred position.

@@ -1,3 +1,4 @@
+// Lemmas about trees that places have been added to or taken out of.
 part of reshape
 
 proof fn joined_in_any_order<n>(

@@ -1,3 +1,4 @@
+// Lemmas about rosters: their order, their sums, and who stays or joins.
 part of roster
 
 pub proof fn roster_in_any_order(a: [Member], b: [Member], capacities: [Capacity]) {
@@ -60,27 +61,6 @@ pub proof fn idle_has_nothing(members: [Member]) {
 proof fn filling_adds_one(members: [Member], place: Int, joiner: Member) {
   require 0 <= place < members.size, members[place].capacity == 0, joiner.capacity > 0
   claim is_permutation(active(members.with_item_at(place, joiner)), active(members) + [joiner])
-}
-
-spec fn are_joiners(joiners: [Member], before: [Capacity], after: [Capacity]) -> Bool {
-  are_listed(joiners, after)
-    and (every joiner in joiners { joins(joiner.worker, before, after) })
-    and every worker in 0..after.size {
-      if joins(worker, before, after) { has_worker(joiners, worker) }
-    }
-}
-
-spec fn is_vacated(
-  placed: [Member],
-  members: [Member],
-  before: [Capacity],
-  after: [Capacity],
-) -> Bool {
-  placed.size == members.size and every place in 0..members.size {
-    worker = members[place].worker
-    placed[place].worker == worker
-      and placed[place].capacity == if stays(worker, before, after) { after[worker] } else { 0 }
-  }
 }
 
 // Every active worker either stays or joins, and none does both.

@@ -1,3 +1,4 @@
+// Lemmas about the tree of cuts: its cells, its idle sides, and what a rebalance leaves.
 part of tree
 
 pub proof fn falls_to_a_capacity<n>(forks: [Fork<n>], capacities: [Capacity], at: [Int; n]) {
