@@ -2,7 +2,7 @@
 part proofs/balance
 
 import ./space { Cut, Point, Region, Weight }
-import ./weights
+import ./weights { max_int }
 
 pub type Capacity = Int where it >= 0
 pub type Percent = Int where it >= 0
@@ -10,7 +10,8 @@ pub type Percent = Int where it >= 0
 // The total capacity of the workers on each side of a cut.
 pub data Shares { below: Capacity, above: Capacity }
 
-// What every cut in a rebalance is held to: the tolerance, and the whole box's weight and capacity.
+// A weight that's shared among some capacity, and how far a side of a cut may be over its share of
+// it. A rebalance passes the whole box's allowance down to every cut.
 pub data Allowance { tolerance: Percent, weight: Weight, capacity: Capacity }
 
 // Returns the position on an axis where the busier side has the least weight for its capacity. If
@@ -50,30 +51,25 @@ pub fn best_position<n>(points: [Point<n>], axis: Size, shares: Shares, preferre
 
 // Whether neither side of a cut is more than the tolerance over its share of the region's weight,
 // or over its share of the whole box's.
-pub fn is_balanced<n>(
-  points: [Point<n>],
-  cut: Cut<n>,
-  shares: Shares,
-  allowance: Allowance,
-) -> Bool {
-  proved require weights.are_in_range(points)
-  claim result == is_within_both(points, cut, shares.below, shares.above, allowance)
+pub fn is_balanced<n>(points: [Point<n>], cut: Cut<n>, shares: Shares, whole: Allowance) -> Bool {
+  proved require weights.are_in_range(points) and shares.below + shares.above <= max_int
+  claim result == is_within_both(points, cut, shares.below, shares.above, whole)
 
   total = weights.add_up(points)
   prove weights.weight_below(points, cut.axis, cut.position) <= total
   weight_below = points.sum(point => if cut.has_below(point.at) { point.weight } else { 0 })
-  excess = surplus(weight_below, total, shares)
-  is_at_most(excess, allowance.tolerance, i128(total) * shares.below)
-    and is_at_most(-excess, allowance.tolerance, i128(total) * shares.above)
-    and allowance.allows(weight_below, shares.below)
-    and allowance.allows(total - weight_below, shares.above)
+  region = Allowance { ..whole, weight: total, capacity: shares.below + shares.above }
+  region.allows(weight_below, shares.below)
+    and region.allows(total - weight_below, shares.above)
+    and whole.allows(weight_below, shares.below)
+    and whole.allows(total - weight_below, shares.above)
 }
 
-// Whether a side with this weight and capacity is within the tolerance of its share of the whole.
+// Whether a side with this weight and capacity is within the tolerance of its share.
 fn Allowance.allows(self, weight: Weight, capacity: Capacity) -> Bool {
   claim result == @covers(weight, capacity)
 
-  // Both amounts are times the whole capacity.
+  // Both amounts are times the allowance's capacity.
   share = i128(@weight) * capacity
   is_at_most(i128(weight) * @capacity - share, @tolerance, share)
 }
@@ -88,14 +84,6 @@ fn is_at_most(amount: i128, percent: Percent, base: i128) -> Bool {
   prove base * percent == 100 * (hundreds * percent) + rest * percent
   most = hundreds.checked_mul(percent) else return true
   amount <= most or amount - most <= rest * percent / 100
-}
-
-// Returns how far the weight below a cut is over its share, times the capacity of both sides.
-fn surplus(weight_below: Int, total: Int, shares: Shares) -> i128 {
-  require 0 <= weight_below <= total
-  claim result == weight_below * (shares.below + shares.above) - total * shares.below
-
-  i128(weight_below) * shares.above - i128(total - weight_below) * shares.below
 }
 
 // Returns the position that divides a region's side in proportion to the shares. A side that has
@@ -258,12 +246,12 @@ pub spec fn is_within_both<n>(
   above: Int,
   allowance: Allowance,
 ) -> Bool {
-  is_within(points, cut, below, above, allowance.tolerance)
+  is_within_region(points, cut, below, above, allowance.tolerance)
     and is_within_whole(points, cut, below, above, allowance)
 }
 
 // Each side has at most 100 + tolerance percent of its share of the region's weight.
-pub spec fn is_within<n>(
+pub spec fn is_within_region<n>(
   points: [Point<n>],
   cut: Cut<n>,
   below: Int,
@@ -302,8 +290,8 @@ pub spec fn is_least_over<n>(
 ) -> Bool {
   every other: Cut<n> {
     if other.axis == cut.axis {
-      (is_within(points, cut, below, above, allowance.tolerance)
-          or not is_within(points, other, below, above, allowance.tolerance))
+      (is_within_region(points, cut, below, above, allowance.tolerance)
+          or not is_within_region(points, other, below, above, allowance.tolerance))
         and (is_within_whole(points, cut, below, above, allowance)
           or not is_within_whole(points, other, below, above, allowance))
     }

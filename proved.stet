@@ -131,26 +131,6 @@ pub proof fn moving_a_cut_helps<n>(
   }
 }
 
-// A best cut overloads no side needlessly: it's within every tolerance that any cut on its axis is.
-// The tolerance isn't defined by busyness, so this would catch a mistake in that.
-pub proof fn best_cut_is_least_over<n>(
-  best: Cut<n>,
-  other: Cut<n>,
-  points: [Point<n>],
-  shares: Shares,
-  tolerance: Percent,
-) {
-  require other.axis == best.axis
-  claim if balance.is_best(points, best.axis, best.position, shares.below, shares.above)
-      and balance.is_within(points, other, shares.below, shares.above, tolerance) {
-    balance.is_within(points, best, shares.below, shares.above, tolerance)
-  }
-
-  // The other cut is under the limit that the tolerance sets, and the best is no busier.
-  balance.tolerance_limits_busyness(points, other, shares, tolerance)
-  balance.tolerance_limits_busyness(points, best, shares, tolerance)
-}
-
 // A generic function is proved for the sizes that the package calls it with, so these call
 // everything.
 
@@ -194,5 +174,4 @@ pub fn use_everything<n>(box: Region<n>, points: [Point<n>], capacities: [Capaci
 
   // It's here to be proved for each n.
   proof moving_a_cut_helps(cut, cut, points, shares, allowance)
-  proof best_cut_is_least_over(cut, cut, points, shares, 5)  // So is this.
 }

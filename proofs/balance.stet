@@ -13,31 +13,6 @@ pub proof fn far_cut_is_exact<n>(points: [Point<n>], cut: Cut<n>, shares: Shares
   }
 }
 
-// A tolerance is a limit on the busier side, which is the same wherever the cut is.
-pub proof fn tolerance_limits_busyness<n>(
-  points: [Point<n>],
-  cut: Cut<n>,
-  shares: Shares,
-  tolerance: Percent,
-) {
-  spec total = weights.total_weight(points)
-  spec peak = peak_busyness(points, cut.axis, cut.position, shares.below, shares.above)
-  claim is_within(points, cut, shares.below, shares.above, tolerance)
-    == (100 * peak * (shares.below + shares.above)
-      <= (100 + tolerance) * total * shares.below * shares.above)
-
-  weight = weights.weight_below(points, cut.axis, cut.position)
-  limit_scales(weight, total, shares.below, shares.above, tolerance)
-  limit_scales(total - weight, total, shares.above, shares.below, tolerance)
-}
-
-// A side's limit can be multiplied by the other side's capacity. If that's 0, no weight is over it.
-proof fn limit_scales(weight: Int, total: Int, own: Int, other: Int, tolerance: Int) {
-  require 0 <= weight <= total, own >= 0, other >= 0, tolerance >= 0
-  claim (100 * weight * (own + other) <= (100 + tolerance) * total * own)
-    == (100 * (weight * other) * (own + other) <= (100 + tolerance) * total * own * other)
-}
-
 pub proof fn best_is_least_over<n>(
   points: [Point<n>],
   cut: Cut<n>,
@@ -55,8 +30,9 @@ pub proof fn best_is_least_over<n>(
   weight = weights.weight_below(points, cut.axis, cut.position)
   percent = 100 + allowance.tolerance
   prove every other: Cut<n> {
-    if other.axis == cut.axis and is_within(points, other, below, above, allowance.tolerance) {
-      is_within(points, cut, below, above, allowance.tolerance)
+    if other.axis == cut.axis
+        and is_within_region(points, other, below, above, allowance.tolerance) {
+      is_within_region(points, cut, below, above, allowance.tolerance)
     }
   } by {
     calmer_split_fits(
