@@ -8,7 +8,7 @@ pub type Capacity = Int where it >= 0
 pub type Percent = Int where it >= 0
 
 // The total capacity of the workers on each side of a cut.
-pub data Shares { below: Capacity, above: Capacity }
+pub data CutCapacity { below: Capacity, above: Capacity }
 
 // A weight that's shared among some capacity, and how far a side of a cut may be over its share of
 // it. A rebalance passes the whole box's allowance down to every cut.
@@ -16,33 +16,38 @@ pub data Allowance { tolerance: Percent, weight: Weight, capacity: Capacity }
 
 // Returns the position on an axis where the busier side has the least weight for its capacity. If
 // several tie, it's the one nearest to the preferred position.
-pub fn best_position<n>(points: [Point<n>], axis: Size, shares: Shares, preferred: Int) -> Int {
+pub fn best_position<n>(
+  points: [Point<n>],
+  axis: Size,
+  capacity: CutCapacity,
+  preferred: Int,
+) -> Int {
   require axis < n
   proved require weights.are_in_range(points)
-  claim is_best(points, axis, result, shares.below, shares.above)
-  claim is_nearest(points, axis, result, shares.below, shares.above, preferred)
-  claim is_on_the_way(points, axis, result, shares, preferred)
+  claim is_best(points, axis, result, capacity)
+  claim is_nearest(points, axis, result, capacity, preferred)
+  claim is_on_the_way(points, axis, result, capacity, preferred)
 
   total = weights.add_up(points)
-  capacity = i128(shares.below) + shares.above
-  if total == 0 or capacity == 0 { return preferred }
+  both = i128(capacity.below) + capacity.above
+  if total == 0 or both == 0 { return preferred }
 
   // The weight below a cut reaches its share as the cut passes the pivot. So the best cuts are
   // those in the gap just before it, or just after it, or both.
-  fair_weight = Int(i128(total) * shares.below / capacity)
+  fair_weight = Int(i128(total) * capacity.below / both)
   pivot = weights.quantile(points, axis, min(fair_weight, total - 1))
   near = weights.surroundings(points, axis, pivot)
 
   // The side that gets the pivot is the busier one. Each busyness is times both capacities.
-  busyness_above = i128(total - near.weight_before) * shares.below
-  busyness_below = i128(near.weight_through) * shares.above
+  busyness_above = i128(total - near.weight_before) * capacity.below
+  busyness_below = i128(near.weight_through) * capacity.above
   first = if busyness_above <= busyness_below { near.gap_start } else { pivot + 1 }
   last = if busyness_below <= busyness_above { near.gap_end } else { pivot }
 
   // The best positions are exactly those from first to last.
   spec least = min(busyness_above, busyness_below)
   prove every other: Int {
-    peak = peak_busyness(points, axis, other, shares.below, shares.above)
+    peak = peak_busyness(points, axis, other, capacity)
     peak >= least and (peak == least) == (first <= other <= last)
   }
 
@@ -51,18 +56,23 @@ pub fn best_position<n>(points: [Point<n>], axis: Size, shares: Shares, preferre
 
 // Whether neither side of a cut is more than the tolerance over its share of the region's weight,
 // or over its share of the whole box's.
-pub fn is_balanced<n>(points: [Point<n>], cut: Cut<n>, shares: Shares, whole: Allowance) -> Bool {
-  proved require weights.are_in_range(points) and shares.below + shares.above <= max_int
-  claim result == is_within_both(points, cut, shares.below, shares.above, whole)
+pub fn is_balanced<n>(
+  points: [Point<n>],
+  cut: Cut<n>,
+  capacity: CutCapacity,
+  whole: Allowance,
+) -> Bool {
+  proved require weights.are_in_range(points) and capacity.below + capacity.above <= max_int
+  claim result == is_within_both(points, cut, capacity, whole)
 
   total = weights.add_up(points)
   prove weights.weight_below(points, cut.axis, cut.position) <= total
   weight_below = points.sum(point => if cut.has_below(point.at) { point.weight } else { 0 })
-  region = Allowance { ..whole, weight: total, capacity: shares.below + shares.above }
-  region.allows(weight_below, shares.below)
-    and region.allows(total - weight_below, shares.above)
-    and whole.allows(weight_below, shares.below)
-    and whole.allows(total - weight_below, shares.above)
+  region = Allowance { ..whole, weight: total, capacity: capacity.below + capacity.above }
+  region.allows(weight_below, capacity.below)
+    and region.allows(total - weight_below, capacity.above)
+    and whole.allows(weight_below, capacity.below)
+    and whole.allows(total - weight_below, capacity.above)
 }
 
 // Whether a side with this weight and capacity is within the tolerance of its share.
@@ -86,30 +96,30 @@ fn is_at_most(amount: i128, percent: Percent, base: i128) -> Bool {
   amount <= most or amount - most <= rest * percent / 100
 }
 
-// Returns the position that divides a region's side in proportion to the shares. A side that has
-// any capacity gets some of it, if there's enough to go around. A length of 1 goes to the larger
-// share, or below if they're equal.
+// Returns the position that divides a region's side by capacity. A side that has
+// any capacity gets some of it, if there's enough to go around. A length of 1 goes to the side with
+// more capacity, or below if they're equal.
 //
 // If a side has no capacity, the cut goes beyond every box. On the region's edge it would leave
 // that side empty only until a rebalance made the region larger.
-pub fn proportional_position<n>(region: Region<n>, axis: Size, shares: Shares) -> Int {
+pub fn proportional_position<n>(region: Region<n>, axis: Size, capacity: CutCapacity) -> Int {
   require axis < n
-  claim divides_by_capacity(region, axis, result, shares)
+  claim divides_by_capacity(region, axis, result, capacity)
 
-  if shares.below == 0 { return Int.min_value() }
-  if shares.above == 0 { return Int.max_value() }
+  if capacity.below == 0 { return Int.min_value() }
+  if capacity.above == 0 { return Int.max_value() }
   length = space.side(region, axis)
   if length <= 0 { return region.low[axis] }
   if length == 1 {
-    return if shares.below >= shares.above { region.high[axis] } else { region.low[axis] }
+    return if capacity.below >= capacity.above { region.high[axis] } else { region.low[axis] }
   }
 
-  part = length.mul_div(shares.below, i128(shares.below) + shares.above, :half_even) else never
+  part =
+    length.mul_div(capacity.below, i128(capacity.below) + capacity.above, :half_even) else never
   Int(region.low[axis] + max(1, min(part, length - 1)))
 }
 
-// The claims above are written in terms of these definitions. In each, below and above are the
-// capacities on the two sides of the cut.
+// The claims above are written in terms of these definitions.
 
 // The busier side's weight divided by its capacity, times both capacities. If just one side has no
 // capacity, this is 0 where that side has no weight, and more anywhere else.
@@ -117,13 +127,12 @@ pub spec fn peak_busyness<n>(
   points: [Point<n>],
   axis: Int,
   position: Int,
-  below: Int,
-  above: Int,
+  capacity: CutCapacity,
 ) -> Int {
   require 0 <= axis < n
 
   weight = weights.weight_below(points, axis, position)
-  max(weight * above, (weights.total_weight(points) - weight) * below)
+  max(weight * capacity.above, (weights.total_weight(points) - weight) * capacity.below)
 }
 
 // No position on the cut's axis leaves the busier side less busy.
@@ -131,14 +140,12 @@ pub spec fn is_best<n>(
   points: [Point<n>],
   axis: Int,
   position: Int,
-  below: Int,
-  above: Int,
+  capacity: CutCapacity,
 ) -> Bool {
   require 0 <= axis < n
 
   every other: Int {
-    peak_busyness(points, axis, position, below, above)
-      <= peak_busyness(points, axis, other, below, above)
+    peak_busyness(points, axis, position, capacity) <= peak_busyness(points, axis, other, capacity)
   }
 }
 
@@ -147,15 +154,14 @@ pub spec fn is_nearest<n>(
   points: [Point<n>],
   axis: Int,
   position: Int,
-  below: Int,
-  above: Int,
+  capacity: CutCapacity,
   preferred: Int,
 ) -> Bool {
   require 0 <= axis < n
 
   every other: Int {
-    if peak_busyness(points, axis, other, below, above)
-        <= peak_busyness(points, axis, position, below, above) {
+    if peak_busyness(points, axis, other, capacity)
+        <= peak_busyness(points, axis, position, capacity) {
       distance(position, preferred) <= distance(other, preferred)
     }
   }
@@ -166,14 +172,14 @@ pub spec fn is_on_the_way<n>(
   points: [Point<n>],
   axis: Int,
   position: Int,
-  shares: Shares,
+  capacity: CutCapacity,
   preferred: Int,
 ) -> Bool {
   require 0 <= axis < n
 
   every other: Int {
-    if peak_busyness(points, axis, other, shares.below, shares.above)
-        <= peak_busyness(points, axis, position, shares.below, shares.above) {
+    if peak_busyness(points, axis, other, capacity)
+        <= peak_busyness(points, axis, position, capacity) {
       min(preferred, other) <= position <= max(preferred, other)
     }
   }
@@ -184,15 +190,15 @@ pub spec fn divides_by_capacity<n>(
   region: Region<n>,
   axis: Int,
   position: Int,
-  shares: Shares,
+  capacity: CutCapacity,
 ) -> Bool {
   require 0 <= axis < n
 
-  shares.below == 0 or shares.above == 0 or every other: Int {
+  capacity.below == 0 or capacity.above == 0 or every other: Int {
     if leaves_room(region, axis, other) {
       leaves_room(region, axis, position)
-        and disproportion(region, axis, position, shares.below, shares.above)
-          <= disproportion(region, axis, other, shares.below, shares.above)
+        and disproportion(region, axis, position, capacity)
+          <= disproportion(region, axis, other, capacity)
     }
   }
 }
@@ -203,16 +209,15 @@ pub spec fn shares_space<n>(
   points: [Point<n>],
   region: Region<n>,
   cut: Cut<n>,
-  below: Int,
-  above: Int,
+  capacity: CutCapacity,
 ) -> Bool {
-  below == 0 or above == 0 or every other: Int {
+  capacity.below == 0 or capacity.above == 0 or every other: Int {
     if leaves_room(region, cut.axis, other)
-        and peak_busyness(points, cut.axis, other, below, above)
-          <= peak_busyness(points, cut.axis, cut.position, below, above) {
+        and peak_busyness(points, cut.axis, other, capacity)
+          <= peak_busyness(points, cut.axis, cut.position, capacity) {
       leaves_room(region, cut.axis, cut.position)
-        and disproportion(region, cut.axis, cut.position, below, above)
-          <= disproportion(region, cut.axis, other, below, above)
+        and disproportion(region, cut.axis, cut.position, capacity)
+          <= disproportion(region, cut.axis, other, capacity)
     }
   }
 }
@@ -230,50 +235,48 @@ spec fn disproportion<n>(
   region: Region<n>,
   axis: Int,
   position: Int,
-  below: Int,
-  above: Int,
+  capacity: CutCapacity,
 ) -> Int {
   require 0 <= axis < n
 
   (low, high) = (region.low[axis], region.high[axis])
-  distance((position - low) * (below + above), (high - low) * below)
+  distance((position - low) * (capacity.below + capacity.above), (high - low) * capacity.below)
 }
 
 pub spec fn is_within_both<n>(
   points: [Point<n>],
   cut: Cut<n>,
-  below: Int,
-  above: Int,
+  capacity: CutCapacity,
   allowance: Allowance,
 ) -> Bool {
-  is_within_region(points, cut, below, above, allowance.tolerance)
-    and is_within_whole(points, cut, below, above, allowance)
+  is_within_region(points, cut, capacity, allowance.tolerance)
+    and is_within_whole(points, cut, capacity, allowance)
 }
 
 // Each side has at most 100 + tolerance percent of its share of the region's weight.
 pub spec fn is_within_region<n>(
   points: [Point<n>],
   cut: Cut<n>,
-  below: Int,
-  above: Int,
+  capacity: CutCapacity,
   tolerance: Int,
 ) -> Bool {
   total = weights.total_weight(points)
   weight = weights.weight_below(points, cut.axis, cut.position)
-  100 * weight * (below + above) <= (100 + tolerance) * total * below
-    and 100 * (total - weight) * (below + above) <= (100 + tolerance) * total * above
+  100 * weight * (capacity.below + capacity.above) <= (100 + tolerance) * total * capacity.below
+    and 100 * (total - weight) * (capacity.below + capacity.above)
+      <= (100 + tolerance) * total * capacity.above
 }
 
 // Each side has at most 100 + tolerance percent of its share of the whole box's weight.
 spec fn is_within_whole<n>(
   points: [Point<n>],
   cut: Cut<n>,
-  below: Int,
-  above: Int,
+  capacity: CutCapacity,
   allowance: Allowance,
 ) -> Bool {
   weight = weights.weight_below(points, cut.axis, cut.position)
-  allowance.covers(weight, below) and allowance.covers(weights.total_weight(points) - weight, above)
+  allowance.covers(weight, capacity.below)
+    and allowance.covers(weights.total_weight(points) - weight, capacity.above)
 }
 
 spec fn Allowance.covers(self, weight: Int, capacity: Int) -> Bool {
@@ -284,16 +287,15 @@ spec fn Allowance.covers(self, weight: Int, capacity: Int) -> Bool {
 pub spec fn is_least_over<n>(
   points: [Point<n>],
   cut: Cut<n>,
-  below: Int,
-  above: Int,
+  capacity: CutCapacity,
   allowance: Allowance,
 ) -> Bool {
   every other: Cut<n> {
     if other.axis == cut.axis {
-      (is_within_region(points, cut, below, above, allowance.tolerance)
-          or not is_within_region(points, other, below, above, allowance.tolerance))
-        and (is_within_whole(points, cut, below, above, allowance)
-          or not is_within_whole(points, other, below, above, allowance))
+      (is_within_region(points, cut, capacity, allowance.tolerance)
+          or not is_within_region(points, other, capacity, allowance.tolerance))
+        and (is_within_whole(points, cut, capacity, allowance)
+          or not is_within_whole(points, other, capacity, allowance))
     }
   }
 }

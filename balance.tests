@@ -1,11 +1,11 @@
 import ./tests/helpers { points_at }
 
-const even = Shares { below: 1, above: 1 }
+const even = CutCapacity { below: 1, above: 1 }
 
-test "the cut follows the weights and the shares, and not the distances" {
+test "the cut follows the weights and the capacities, and not the distances" {
   points = points_at([(1, 1), (2, 1), (3, 2), (90, 4)])
   expect best_position(points, 0, even, 0) == 4
-  expect best_position(points, 0, Shares { below: 1, above: 3 }, 50) == 3
+  expect best_position(points, 0, CutCapacity { below: 1, above: 3 }, 50) == 3
 }
 
 test "points with one coordinate stay together, on the side that suits better" {
@@ -20,8 +20,8 @@ test "of the best positions, the nearest to the preferred one is taken" {
 
 test "one unit tips the largest weights" {
   half = Int.max_value() / 2
-  shares = Shares { below: half + 1, above: half }
-  expect best_position(points_at([(1, half), (2, 1), (3, half)]), 0, shares, 0) == 3
+  capacity = CutCapacity { below: half + 1, above: half }
+  expect best_position(points_at([(1, half), (2, 1), (3, half)]), 0, capacity, 0) == 3
 }
 
 type Small = Int where 0 <= it < 8
@@ -39,11 +39,11 @@ test "it agrees with trying every position" (
     (max(weight * above, (total - weight) * below), (position - preferred).abs())
   })
 
-  expect best_position(points, 0, Shares { below, above }, preferred) == ranked[0]
+  expect best_position(points, 0, CutCapacity { below, above }, preferred) == ranked[0]
 }
 
 fn proportional(low: Int, high: Int, below: Capacity, above: Capacity) -> Int {
-  proportional_position(Region<1> { low: [low], high: [high] }, 0, Shares { below, above })
+  proportional_position(Region<1> { low: [low], high: [high] }, 0, CutCapacity { below, above })
 }
 
 test proportional {

@@ -2,7 +2,7 @@
 // calls. The file ends with the calls that have the whole package proved in one to four dimensions.
 import bytes
 import json
-import ./balance { Allowance, Shares }
+import ./balance { Allowance, CutCapacity }
 import ./bisect { Capacity, Contact, Layout, Percent, Point, Region, Worker }
 import ./space { Cut, Wrapping }
 import ./tree
@@ -121,13 +121,13 @@ pub proof fn moving_a_cut_helps<n>(
   before: Cut<n>,
   after: Cut<n>,
   points: [Point<n>],
-  shares: Shares,
+  capacity: CutCapacity,
   allowance: Allowance,
 ) {
-  claim if tree.is_shifted(before, after, points, shares.below, shares.above, allowance) {
+  claim if tree.is_shifted(before, after, points, capacity, allowance) {
     after == before
-      or balance.peak_busyness(points, after.axis, after.position, shares.below, shares.above)
-        < balance.peak_busyness(points, before.axis, before.position, shares.below, shares.above)
+      or balance.peak_busyness(points, after.axis, after.position, capacity)
+        < balance.peak_busyness(points, before.axis, before.position, capacity)
   }
 }
 
@@ -169,9 +169,9 @@ pub fn use_everything<n>(box: Region<n>, points: [Point<n>], capacities: [Capaci
 
   // Any arguments will do, since a lemma is proved for all of them.
   spec cut = Cut<n> { axis: 0, position: 0 }
-  spec shares = Shares { below: 1, above: 1 }
+  spec capacity = CutCapacity { below: 1, above: 1 }
   spec allowance = Allowance { tolerance: 5, weight: 1, capacity: 2 }
 
   // It's here to be proved for each n.
-  proof moving_a_cut_helps(cut, cut, points, shares, allowance)
+  proof moving_a_cut_helps(cut, cut, points, capacity, allowance)
 }

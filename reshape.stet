@@ -1,7 +1,7 @@
 // Takes places out of the tree as workers leave, and adds places as they join.
 part proofs/reshape
 
-import ./balance { Allowance, Capacity, Shares }
+import ./balance { Allowance, Capacity, CutCapacity }
 import ./roster { Member }
 import ./space { Point, Region, Weight }
 import ./tree { Fork, Levels }
@@ -88,7 +88,8 @@ pub fn join<n>(
 
   if forks.is_empty() {
     (host, joiner) = (members[0], joiners[0])
-    fresh = tree.fresh_cut(region, points, Shares { below: host.capacity, above: joiner.capacity })
+    capacity = CutCapacity { below: host.capacity, above: joiner.capacity }
+    fresh = tree.fresh_cut(region, points, capacity)
     pair = [Fork { cut: fresh, middle: 1 }]
     team = join(pair, levels, [host, joiner], joiners[1..], region, edit points)
     proof first_cut_is_new(pair, team.forks, team.members, region, old points)
@@ -246,7 +247,8 @@ pub spec fn are_joined<n>(
   is_right = if before.size > 0 {
     cut == before[0].cut
   } else {
-    tree.is_fresh(cut, region, points, lower[0].capacity, upper[0].capacity)
+    capacity = CutCapacity { below: lower[0].capacity, above: upper[0].capacity }
+    tree.is_fresh(cut, region, points, capacity)
   }
 
   is_right

@@ -3,7 +3,7 @@
 // it, and then those above it. So a subtree is a slice.
 part proofs/tree
 
-import ./balance { Allowance, Capacity, Shares }
+import ./balance { Allowance, Capacity, CutCapacity }
 import ./space { Contact, Cut, Point, Region, Wrapping }
 import ./weights { max_int, min_int }
 
@@ -46,7 +46,7 @@ pub fn build<n>(
 
   middle = (capacities.size + 1) / 2
   (lower, upper) = (capacities[..middle], capacities[middle..])
-  cut = fresh_cut(region, points, shares_of(lower, upper))
+  cut = fresh_cut(region, points, cut_capacity(lower, upper))
   (below, above) = space.split(region, cut)
   count = partition(edit points, cut)
   spec parted = points
@@ -71,23 +71,23 @@ pub fn build<n>(
   forked(cut, forks_below, forks_above)
 }
 
-pub fn fresh_cut<n>(region: Region<n>, points: [Point<n>], shares: Shares) -> Cut<n> {
+pub fn fresh_cut<n>(region: Region<n>, points: [Point<n>], capacity: CutCapacity) -> Cut<n> {
   require n > 0
   proved require weights.are_in_range(points)
-  claim is_fresh(result, region, points, shares.below, shares.above)
-  claim if shares.below == 0 {
+  claim is_fresh(result, region, points, capacity)
+  claim if capacity.below == 0 {
     result.position == min_int
   } else {
-    shares.above > 0 or result.position == max_int
+    capacity.above > 0 or result.position == max_int
   }
 
   axis = space.longest_axis(region)
-  preferred = balance.proportional_position(region, axis, shares)
-  cut = Cut<n> { axis, position: balance.best_position(points, axis, shares, preferred) }
-  proof balance.far_cut_is_exact(points, Cut<n> { axis, position: preferred }, shares)
+  preferred = balance.proportional_position(region, axis, capacity)
+  cut = Cut<n> { axis, position: balance.best_position(points, axis, capacity, preferred) }
+  proof balance.far_cut_is_exact(points, Cut<n> { axis, position: preferred }, capacity)
 
   // The best position that's nearest to the preferred one also shares the space best.
-  proof balance.best_shares_space(points, region, cut, shares, preferred)
+  proof balance.best_shares_space(points, region, cut, capacity, preferred)
   cut
 }
 
@@ -132,18 +132,18 @@ pub fn shift<n>(
   if forks.is_empty() { return }
   middle = forks[0].middle
   (lower, upper) = (capacities[..middle], capacities[middle..])
-  shares = shares_of(lower, upper)
+  capacity = cut_capacity(lower, upper)
   cut = forks[0].cut
-  if not balance.is_balanced(points, cut, shares, allowance) {
-    forks[0].cut.position = balance.best_position(points, cut.axis, shares, cut.position)
+  if not balance.is_balanced(points, cut, capacity, allowance) {
+    forks[0].cut.position = balance.best_position(points, cut.axis, capacity, cut.position)
   }
 
   count = partition(edit points, forks[0].cut)
   spec parted = points
   spec was = old forks
   spec root = forks[0]
-  prove is_shifted(cut, root.cut, old points, lower.sum(), upper.sum(), allowance)
-  proof far_cut_stays(cut, root.cut, old points, shares, allowance)
+  prove is_shifted(cut, root.cut, old points, capacity, allowance)
+  proof far_cut_stays(cut, root.cut, old points, capacity, allowance)
   prove forks[1..middle] == was[1..middle]
   shift(edit forks[1..middle], levels - 1, edit points[..count], lower, allowance)
   spec shifted = forks[1..middle]
@@ -274,16 +274,16 @@ pub fn is_sound<n>(forks: [Fork<n>], levels: Levels, capacities: [Capacity]) -> 
   Fork { cut, middle } = forks[0]
   if levels == 0 or middle > forks.size { return false }
   (lower, upper) = (capacities[..middle], capacities[middle..])
-  shares = shares_of(lower, upper)
-  if shares.below == 0 and cut.position != min_int { return false }
-  if shares.below > 0 and shares.above == 0 and cut.position != max_int { return false }
+  capacity = cut_capacity(lower, upper)
+  if capacity.below == 0 and cut.position != min_int { return false }
+  if capacity.below > 0 and capacity.above == 0 and cut.position != max_int { return false }
   is_sound(forks[1..middle], levels - 1, lower) and is_sound(forks[middle..], levels - 1, upper)
 }
 
-fn shares_of(lower: [Capacity], upper: [Capacity]) -> Shares {
+fn cut_capacity(lower: [Capacity], upper: [Capacity]) -> CutCapacity {
   proved require lower.sum() <= max_int and upper.sum() <= max_int
 
-  Shares { below: lower.sum(), above: upper.sum() }
+  CutCapacity { below: lower.sum(), above: upper.sum() }
 }
 
 // Moves the points that are below a cut to the front, and returns how many there are. It swaps
@@ -374,18 +374,24 @@ pub spec fn falls_to<n>(forks: [Fork<n>], at: [Int; n]) -> Int {
   }
 }
 
+// The capacity on each side of a cut between these workers. It's none if a side has more than an
+// Int holds, which no layout does.
+pub spec fn capacity_between(lower: [Capacity], upper: [Capacity]) -> CutCapacity? {
+  if lower.sum() > max_int or upper.sum() > max_int { return none }
+  CutCapacity { below: lower.sum(), above: upper.sum() }
+}
+
 // The cut crosses the longest side of its region, at the best position for these points and
 // capacities. Where the weight leaves a choice, the space is shared by capacity.
 pub spec fn is_fresh<n>(
   cut: Cut<n>,
   region: Region<n>,
   points: [Point<n>],
-  below: Int,
-  above: Int,
+  capacity: CutCapacity,
 ) -> Bool {
   space.is_longest(region, cut.axis)
-    and balance.is_best(points, cut.axis, cut.position, below, above)
-    and balance.shares_space(points, region, cut, below, above)
+    and balance.is_best(points, cut.axis, cut.position, capacity)
+    and balance.shares_space(points, region, cut, capacity)
 }
 
 // Every cut is fresh for its own region, and that region's points and workers.
@@ -400,8 +406,9 @@ pub spec fn are_fresh<n>(
   middle = forks[0].middle
   cut = forks[0].cut
   (lower, upper) = (capacities[..middle], capacities[middle..])
+  capacity = capacity_between(lower, upper) else return false
   (below, above) = space.split(region, cut)
-  is_fresh(cut, region, points, lower.sum(), upper.sum())
+  is_fresh(cut, region, points, capacity)
     and are_fresh(forks[1..middle], below, points_below(points, cut), lower)
     and are_fresh(forks[middle..], above, points_above(points, cut), upper)
 }
@@ -434,7 +441,8 @@ pub spec fn are_shifted<n>(
   if not is_tree(before) or after[0].middle != middle { return false }
   cut = after[0].cut
   (lower, upper) = (capacities[..middle], capacities[middle..])
-  is_shifted(before[0].cut, cut, points, lower.sum(), upper.sum(), allowance)
+  capacity = capacity_between(lower, upper) else return false
+  is_shifted(before[0].cut, cut, points, capacity, allowance)
     and are_shifted(
       before[1..middle],
       after[1..middle],
@@ -461,14 +469,13 @@ pub spec fn is_shifted<n>(
   before: Cut<n>,
   after: Cut<n>,
   points: [Point<n>],
-  below: Int,
-  above: Int,
+  capacity: CutCapacity,
   allowance: Allowance,
 ) -> Bool {
-  if balance.is_within_both(points, before, below, above, allowance) { return after == before }
+  if balance.is_within_both(points, before, capacity, allowance) { return after == before }
   after.axis == before.axis
-    and balance.is_best(points, after.axis, after.position, below, above)
-    and balance.is_nearest(points, after.axis, after.position, below, above, before.position)
+    and balance.is_best(points, after.axis, after.position, capacity)
+    and balance.is_nearest(points, after.axis, after.position, capacity, before.position)
 }
 
 // Both sides of every cut are within the tolerance of their shares of the whole box, unless no
@@ -483,7 +490,8 @@ pub spec fn avoids_overload<n>(
   if forks.size == 0 { return true }
   Fork { cut, middle } = forks[0]
   (lower, upper) = (capacities[..middle], capacities[middle..])
-  balance.is_least_over(points, cut, lower.sum(), upper.sum(), allowance)
+  capacity = capacity_between(lower, upper) else return false
+  balance.is_least_over(points, cut, capacity, allowance)
     and avoids_overload(forks[1..middle], points_below(points, cut), lower, allowance)
     and avoids_overload(forks[middle..], points_above(points, cut), upper, allowance)
 }

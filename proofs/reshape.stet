@@ -63,13 +63,11 @@ proof fn first_cut_is_new<n>(
   points: [Point<n>],
 ) {
   require pair.size == 1, pair[0].middle == 1, are_joined(pair, after, members, region, points)
-  require tree.is_fresh(
-    pair[0].cut,
-    region,
-    points,
-    members[0].capacity,
-    members[after[0].middle].capacity,
-  )
+  require tree.is_fresh(pair[0].cut, region, points, CutCapacity {
+    below: members[0].capacity,
+    above: members[after[0].middle].capacity,
+  })
+
   claim are_joined([], after, members, region, points)
 }
 
@@ -98,11 +96,11 @@ pub proof fn pruned_shifts_alike<n>(
   Fork { cut, middle } = full_shifted[0]
   (lower, upper) = (members[..middle], members[middle..])
   (below, above) = (tree.points_below(points, cut), tree.points_above(points, cut))
-  (capacity_below, capacity_above) =
-    (roster.capacities_of(lower).sum(), roster.capacities_of(upper).sum())
+  capacity =
+    tree.capacity_between(roster.capacities_of(lower), roster.capacities_of(upper)) else never
   roster.capacities_split(members, middle)
   tree.far_cut_parts_nothing(points, cut)
-  if capacity_below == 0 {
+  if capacity.below == 0 {
     pruned_shifts_alike(
       full[middle..],
       full_shifted[middle..],
@@ -114,7 +112,7 @@ pub proof fn pruned_shifts_alike<n>(
       allowance,
       at,
     )
-  } else if capacity_above == 0 {
+  } else if capacity.above == 0 {
     pruned_shifts_alike(
       full[1..middle],
       full_shifted[1..middle],
@@ -130,15 +128,7 @@ pub proof fn pruned_shifts_alike<n>(
     split = pruned[0].middle
     tree.sides_in_range(points, cut)
     roster.capacities_split(kept, split)
-    tree.shifts_one_way(
-      full[0].cut,
-      cut,
-      pruned_shifted[0].cut,
-      points,
-      capacity_below,
-      capacity_above,
-      allowance,
-    )
+    tree.shifts_one_way(full[0].cut, cut, pruned_shifted[0].cut, points, capacity, allowance)
     pruned_shifts_alike(
       full[1..middle],
       full_shifted[1..middle],

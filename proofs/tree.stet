@@ -91,7 +91,7 @@ pub proof fn settling_avoids_overload<n>(
   if forks.size == 0 { return }
   Fork { cut, middle } = forks[0]
   (lower, upper) = (capacities[..middle], capacities[middle..])
-  balance.best_is_least_over(points, cut, lower.sum(), upper.sum(), allowance)
+  balance.best_is_least_over(points, cut, capacity_between(lower, upper) else never, allowance)
   settling_avoids_overload(forks[1..middle], points_below(points, cut), lower, allowance)
   settling_avoids_overload(forks[middle..], points_above(points, cut), upper, allowance)
 }
@@ -101,13 +101,13 @@ proof fn far_cut_stays<n>(
   before: Cut<n>,
   after: Cut<n>,
   points: [Point<n>],
-  shares: Shares,
+  capacity: CutCapacity,
   allowance: Allowance,
 ) {
   require weights.are_in_range(points)
-  require is_shifted(before, after, points, shares.below, shares.above, allowance)
-  claim if shares.below == 0 and before.position == min_int { after == before }
-  claim if shares.above == 0 and before.position == max_int { after == before }
+  require is_shifted(before, after, points, capacity, allowance)
+  claim if capacity.below == 0 and before.position == min_int { after == before }
+  claim if capacity.above == 0 and before.position == max_int { after == before }
 }
 
 pub proof fn far_cut_parts_nothing<n>(points: [Point<n>], cut: Cut<n>) {
@@ -128,19 +128,17 @@ pub proof fn shifts_one_way<n>(
   a: Cut<n>,
   b: Cut<n>,
   points: [Point<n>],
-  below: Int,
-  above: Int,
+  capacity: CutCapacity,
   allowance: Allowance,
 ) {
-  require below >= 0, above >= 0
-  require is_shifted(before, a, points, below, above, allowance)
-  require is_shifted(before, b, points, below, above, allowance)
+  require is_shifted(before, a, points, capacity, allowance)
+  require is_shifted(before, b, points, capacity, allowance)
   claim a == b
 
   // If two best positions were equally near, the cut would have started between them, at a position
   // that's best too.
   (low, high) = (min(a.position, b.position), max(a.position, b.position))
-  balance.no_peak_between(points, before, low, high, below, above)
+  balance.no_peak_between(points, before, low, high, capacity)
 }
 
 // The code reorders the points as it goes. The rest of these lemmas say that their order doesn't
@@ -213,12 +211,11 @@ proof fn one_shifted_in_any_order<n>(
   after: Cut<n>,
   a: [Point<n>],
   b: [Point<n>],
-  below: Int,
-  above: Int,
+  capacity: CutCapacity,
   allowance: Allowance,
 ) {
-  require is_permutation(a, b), is_shifted(before, after, a, below, above, allowance)
-  claim is_shifted(before, after, b, below, above, allowance)
+  require is_permutation(a, b), is_shifted(before, after, a, capacity, allowance)
+  claim is_shifted(before, after, b, capacity, allowance)
 
   // The rule sees the points only through their weights.
   weights_in_any_order(a, b, before.axis)
@@ -238,8 +235,8 @@ proof fn shifted_in_any_order<n>(
   if before.size == 0 { return }
   middle = before[0].middle
   cut = after[0].cut
-  (below, above) = (capacities[..middle].sum(), capacities[middle..].sum())
-  one_shifted_in_any_order(before[0].cut, cut, a, b, below, above, allowance)
+  capacity = capacity_between(capacities[..middle], capacities[middle..]) else never
+  one_shifted_in_any_order(before[0].cut, cut, a, b, capacity, allowance)
 
   // Each side gets the same points from both lists, so the induction applies to it.
   sides_in_any_order(a, b, cut)
