@@ -108,7 +108,7 @@ pub fn proportional_position<n>(region: Region<n>, axis: Size, capacity: CutCapa
 
   if capacity.below == 0 { return Int.min_value() }
   if capacity.above == 0 { return Int.max_value() }
-  length = space.side(region, axis)
+  length = space.side_length(region, axis)
   if length <= 0 { return region.low[axis] }
   if length == 1 {
     return if capacity.below >= capacity.above { region.high[axis] } else { region.low[axis] }

@@ -37,9 +37,9 @@ pub fn leave<n>(forks: [Fork<n>], levels: Levels, members: [Member]) -> List<For
   proof roster.idle_has_nothing(upper)
   if lower.all(member => member.capacity == 0) { return leave(forks[middle..], levels - 1, upper) }
   if upper.all(member => member.capacity == 0) { return leave(forks[1..middle], levels - 1, lower) }
-  below = leave(forks[1..middle], levels - 1, lower)
-  above = leave(forks[middle..], levels - 1, upper)
-  tree.forked(cut, below, above)
+  kept_below = leave(forks[1..middle], levels - 1, lower)
+  kept_above = leave(forks[middle..], levels - 1, upper)
+  tree.forked(cut, kept_below, kept_above)
 }
 
 // Returns the team once each joiner in turn has found a host, and taken part of its cell. It
@@ -97,21 +97,23 @@ pub fn join<n>(
   }
 
   Fork { cut, middle } = forks[0]
-  (below, above) = space.split(region, cut)
+  (region_below, region_above) = space.split(region, cut)
   (lower, upper) = (members[..middle], members[middle..])
   count = tree.partition(edit points, cut)
-  sides = (side(lower, points[..count]), side(upper, points[count..]))
+  sides = (sum_up_side(lower, points[..count]), sum_up_side(upper, points[count..]))
   (to_lower, to_upper) = pick_sides(joiners, sides)
   spec parted = points
-  team_below = join(forks[1..middle], levels - 1, lower, to_lower, below, edit points[..count])
-  team_above = join(forks[middle..], levels - 1, upper, to_upper, above, edit points[count..])
+  team_below =
+    join(forks[1..middle], levels - 1, lower, to_lower, region_below, edit points[..count])
+  team_above =
+    join(forks[middle..], levels - 1, upper, to_upper, region_above, edit points[count..])
 
   // Each side was cut for the right points, though they were in another order.
   proof joined_in_any_order(
     forks[1..middle],
     team_below.forks,
     team_below.members,
-    below,
+    region_below,
     parted[..count],
     tree.points_below(old points, cut),
   )
@@ -119,7 +121,7 @@ pub fn join<n>(
     forks[middle..],
     team_above.forks,
     team_above.members,
-    above,
+    region_above,
     parted[count..],
     tree.points_above(old points, cut),
   )
@@ -131,7 +133,7 @@ pub fn join<n>(
   }
 }
 
-fn side<n>(members: [Member], points: [Point<n>]) -> Side {
+fn sum_up_side<n>(members: [Member], points: [Point<n>]) -> Side {
   proved require roster.total(members) <= max_int and weights.are_in_range(points)
 
   capacity = members.sum(member => member.capacity)
@@ -242,7 +244,7 @@ pub spec fn are_joined<n>(
   if not tree.is_tree(after) or members.size != after.size + 1 { return false }
   if after.size == 0 { return before.size == 0 }
   Fork { cut, middle } = after[0]
-  (below, above) = space.split(region, cut)
+  (region_below, region_above) = space.split(region, cut)
   (lower, upper) = (members[..middle], members[middle..])
   is_right = if before.size > 0 {
     cut == before[0].cut
@@ -256,14 +258,14 @@ pub spec fn are_joined<n>(
       forks_below(before),
       after[1..middle],
       lower,
-      below,
+      region_below,
       tree.points_below(points, cut),
     )
     and are_joined(
       forks_above(before),
       after[middle..],
       upper,
-      above,
+      region_above,
       tree.points_above(points, cut),
     )
 }

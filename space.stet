@@ -57,14 +57,14 @@ pub fn longest_axis<n>(region: Region<n>) -> Size {
 
   var longest: Size = 0
   for axis in 1..n {
-    if side(region, axis) > side(region, longest) { longest = axis }
+    if side_length(region, axis) > side_length(region, longest) { longest = axis }
   }
 
   longest
 }
 
 // A side can be longer than the largest Int.
-pub fn side<n>(region: Region<n>, axis: Size) -> i128 {
+pub fn side_length<n>(region: Region<n>, axis: Size) -> i128 {
   require axis < n
 
   i128(region.high[axis]) - region.low[axis]

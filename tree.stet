@@ -1,6 +1,8 @@
 // The tree of cuts, kept in a flat list. Its leaves are the places for workers, which are numbered
 // from below to above, and k places have k - 1 forks. The root comes first, then the forks below
 // it, and then those above it. So a subtree is a slice.
+//
+// A list with an item for each place is split at a cut into `lower` and `upper`.
 part proofs/tree
 
 import ./balance { Allowance, Capacity, CutCapacity }
@@ -47,23 +49,23 @@ pub fn build<n>(
   middle = (capacities.size + 1) / 2
   (lower, upper) = (capacities[..middle], capacities[middle..])
   cut = fresh_cut(region, points, cut_capacity(lower, upper))
-  (below, above) = space.split(region, cut)
+  (region_below, region_above) = space.split(region, cut)
   count = partition(edit points, cut)
   spec parted = points
-  forks_below = build(below, edit points[..count], lower)
-  forks_above = build(above, edit points[count..], upper)
+  forks_below = build(region_below, edit points[..count], lower)
+  forks_above = build(region_above, edit points[count..], upper)
 
   // Each side was cut for the right points, though they were in another order.
   proof fresh_in_any_order(
     forks_below,
-    below,
+    region_below,
     parted[..count],
     points_below(old points, cut),
     lower,
   )
   proof fresh_in_any_order(
     forks_above,
-    above,
+    region_above,
     parted[count..],
     points_above(old points, cut),
     upper,
@@ -92,22 +94,28 @@ pub fn fresh_cut<n>(region: Region<n>, points: [Point<n>], capacity: CutCapacity
 }
 
 // Returns the tree that has a cut at its root, and these trees on its sides.
-pub fn forked<n>(cut: Cut<n>, below: [Fork<n>], above: [Fork<n>]) -> List<Fork<n>> {
-  spec middle = below.size + 1
-  claim result.size == middle + above.size and result[0].cut == cut and result[0].middle == middle
-  claim result[1..middle] == below and result[middle..] == above
-  claim if is_tree(below) and is_tree(above) {
-    is_tree(result) and depth(result) == 1 + max(depth(below), depth(above))
+pub fn forked<n>(cut: Cut<n>, forks_below: [Fork<n>], forks_above: [Fork<n>]) -> List<Fork<n>> {
+  spec middle = forks_below.size + 1
+  claim result.size == middle + forks_above.size
+    and result[0].cut == cut
+    and result[0].middle == middle
+  claim result[1..middle] == forks_below and result[middle..] == forks_above
+  claim if is_tree(forks_below) and is_tree(forks_above) {
+    is_tree(result) and depth(result) == 1 + max(depth(forks_below), depth(forks_above))
   }
 
-  claim if is_tree(below) and is_tree(above) {
+  claim if is_tree(forks_below) and is_tree(forks_above) {
     every at: [Int; n] {
       falls_to(result, at)
-        == if cut.has_below(at) { falls_to(below, at) } else { middle + falls_to(above, at) }
+        == if cut.has_below(at) {
+          falls_to(forks_below, at)
+        } else {
+          middle + falls_to(forks_above, at)
+        }
     }
   }
 
-  [Fork { cut, middle: below.size + 1 }] + below + above
+  [Fork { cut, middle: forks_below.size + 1 }] + forks_below + forks_above
 }
 
 // Moves the unbalanced cuts, from the root down, so that each is judged by the points that it has
@@ -151,13 +159,11 @@ pub fn shift<n>(
   shift(edit forks[middle..], levels - 1, edit points[count..], upper, allowance)
 
   prove forks[0] == root and forks[1..middle] == shifted
-  spec below = points_below(old points, forks[0].cut)
-  spec above = points_above(old points, forks[0].cut)
   proof shifted_in_any_order(
     was[1..middle],
     forks[1..middle],
     parted[..count],
-    below,
+    points_below(old points, forks[0].cut),
     lower,
     allowance,
   )
@@ -165,7 +171,7 @@ pub fn shift<n>(
     was[middle..],
     forks[middle..],
     parted[count..],
-    above,
+    points_above(old points, forks[0].cut),
     upper,
     allowance,
   )
@@ -212,11 +218,11 @@ pub fn cell<n>(forks: [Fork<n>], levels: Levels, region: Region<n>, place: Size)
 
   if forks.is_empty() { return region }
   middle = forks[0].middle
-  (below, above) = space.split(region, forks[0].cut)
+  (region_below, region_above) = space.split(region, forks[0].cut)
   if place < middle {
-    cell(forks[1..middle], levels - 1, below, place)
+    cell(forks[1..middle], levels - 1, region_below, place)
   } else {
-    cell(forks[middle..], levels - 1, above, place - middle)
+    cell(forks[middle..], levels - 1, region_above, place - middle)
   }
 }
 
@@ -248,12 +254,21 @@ pub fn add_touching<n>(
   if not space.touches(region, target, contact, wrapping) { return }
   if forks.is_empty() { return found.push(first) }
   middle = forks[0].middle
-  (below, above) = space.split(region, forks[0].cut)
-  add_touching(forks[1..middle], levels - 1, below, first, target, contact, wrapping, edit found)
+  (region_below, region_above) = space.split(region, forks[0].cut)
+  add_touching(
+    forks[1..middle],
+    levels - 1,
+    region_below,
+    first,
+    target,
+    contact,
+    wrapping,
+    edit found,
+  )
   add_touching(
     forks[middle..],
     levels - 1,
-    above,
+    region_above,
     first + middle,
     target,
     contact,
@@ -356,8 +371,8 @@ pub spec fn parts<n>(forks: [Fork<n>], region: Region<n>) -> [Region<n>] {
 
   if forks.size == 0 { return [region] }
   middle = forks[0].middle
-  (below, above) = space.split(region, forks[0].cut)
-  parts(forks[1..middle], below) + parts(forks[middle..], above)
+  (region_below, region_above) = space.split(region, forks[0].cut)
+  parts(forks[1..middle], region_below) + parts(forks[middle..], region_above)
 }
 
 // The place that a position falls to.
@@ -407,10 +422,10 @@ pub spec fn are_fresh<n>(
   cut = forks[0].cut
   (lower, upper) = (capacities[..middle], capacities[middle..])
   capacity = capacity_between(lower, upper) else return false
-  (below, above) = space.split(region, cut)
+  (region_below, region_above) = space.split(region, cut)
   is_fresh(cut, region, points, capacity)
-    and are_fresh(forks[1..middle], below, points_below(points, cut), lower)
-    and are_fresh(forks[middle..], above, points_above(points, cut), upper)
+    and are_fresh(forks[1..middle], region_below, points_below(points, cut), lower)
+    and are_fresh(forks[middle..], region_above, points_above(points, cut), upper)
 }
 
 // Wherever one side of a cut has no capacity, the cut is so far out that nothing falls to that

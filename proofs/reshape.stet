@@ -15,7 +15,7 @@ proof fn joined_in_any_order<n>(
 
   if after.size == 0 { return }
   Fork { cut, middle } = after[0]
-  (below, above) = space.split(region, cut)
+  (region_below, region_above) = space.split(region, cut)
   tree.weights_in_any_order(a, b, cut.axis)
 
   // Each side gets the same points from both lists, so the induction applies to it.
@@ -24,7 +24,7 @@ proof fn joined_in_any_order<n>(
     forks_below(before),
     after[1..middle],
     members[..middle],
-    below,
+    region_below,
     tree.points_below(a, cut),
     tree.points_below(b, cut),
   )
@@ -32,7 +32,7 @@ proof fn joined_in_any_order<n>(
     forks_above(before),
     after[middle..],
     members[middle..],
-    above,
+    region_above,
     tree.points_above(a, cut),
     tree.points_above(b, cut),
   )
@@ -49,9 +49,14 @@ proof fn joined_by_nobody<n>(
 
   if forks.size == 0 { return }
   Fork { cut, middle } = forks[0]
-  (below, above) = space.split(region, cut)
-  joined_by_nobody(forks[1..middle], members[..middle], below, tree.points_below(points, cut))
-  joined_by_nobody(forks[middle..], members[middle..], above, tree.points_above(points, cut))
+  (region_below, region_above) = space.split(region, cut)
+  joined_by_nobody(
+    forks[1..middle],
+    members[..middle],
+    region_below,
+    tree.points_below(points, cut),
+  )
+  joined_by_nobody(forks[middle..], members[middle..], region_above, tree.points_above(points, cut))
 }
 
 // A host's cell is cut first, and the later joiners then treat that cut as an old one.
@@ -95,7 +100,6 @@ pub proof fn pruned_shifts_alike<n>(
   if full.size == 0 { return }
   Fork { cut, middle } = full_shifted[0]
   (lower, upper) = (members[..middle], members[middle..])
-  (below, above) = (tree.points_below(points, cut), tree.points_above(points, cut))
   capacity =
     tree.capacity_between(roster.capacities_of(lower), roster.capacities_of(upper)) else never
   roster.capacities_split(members, middle)
@@ -136,7 +140,7 @@ pub proof fn pruned_shifts_alike<n>(
       pruned[1..split],
       pruned_shifted[1..split],
       kept[..split],
-      below,
+      tree.points_below(points, cut),
       allowance,
       at,
     )
@@ -147,7 +151,7 @@ pub proof fn pruned_shifts_alike<n>(
       pruned[split..],
       pruned_shifted[split..],
       kept[split..],
-      above,
+      tree.points_above(points, cut),
       allowance,
       at,
     )

@@ -30,35 +30,39 @@ pub proof fn parts_add_up<n>(forks: [Fork<n>], region: Region<n>) {
 
   if forks.size == 0 { return }
   middle = forks[0].middle
-  (below, above) = space.split(region, forks[0].cut)
-  halves_add_up(region, below, above, forks[0].cut.axis, n)
-  parts_add_up(forks[1..middle], below)
-  parts_add_up(forks[middle..], above)
+  (region_below, region_above) = space.split(region, forks[0].cut)
+  halves_add_up(region, region_below, region_above, forks[0].cut.axis, n)
+  parts_add_up(forks[1..middle], region_below)
+  parts_add_up(forks[middle..], region_above)
 }
 
 // The halves share every side but the one that was cut.
 proof fn halves_add_up<n>(
   whole: Region<n>,
-  below: Region<n>,
-  above: Region<n>,
+  half_below: Region<n>,
+  half_above: Region<n>,
   axis: Int,
   sides: Int,
 ) {
   require 0 <= axis < n, 0 <= sides <= n
-  require below.low == whole.low, above.high == whole.high, below.high[axis] == above.low[axis]
+  require half_below.low == whole.low,
+    half_above.high == whole.high,
+    half_below.high[axis] == half_above.low[axis]
   require every other in 0..n {
     other == axis
-      or (below.high[other] == whole.high[other] and above.low[other] == whole.low[other])
+      or (half_below.high[other] == whole.high[other] and half_above.low[other] == whole.low[other])
   }
 
   spec volume = space.volume(whole, sides)
   claim if axis < sides {
-    space.volume(below, sides) + space.volume(above, sides) == volume
+    space.volume(half_below, sides) + space.volume(half_above, sides) == volume
   } else {
-    space.volume(below, sides) == volume and space.volume(above, sides) == volume
+    space.volume(half_below, sides) == volume and space.volume(half_above, sides) == volume
   }
 
-  if sides > 0 { halves_add_up(whole, below, above, axis, sides - 1) }
+  if sides > 0 {
+    halves_add_up(whole, half_below, half_above, axis, sides - 1)
+  }
 }
 
 pub proof fn shifting_settles<n>(
@@ -74,9 +78,10 @@ pub proof fn shifting_settles<n>(
 
   if before.size == 0 { return }
   middle = before[0].middle
-  (below, above) = (points_below(points, after[0].cut), points_above(points, after[0].cut))
-  shifting_settles(before[1..middle], after[1..middle], below, capacities[..middle], allowance)
-  shifting_settles(before[middle..], after[middle..], above, capacities[middle..], allowance)
+  cut = after[0].cut
+  (lower, upper) = (capacities[..middle], capacities[middle..])
+  shifting_settles(before[1..middle], after[1..middle], points_below(points, cut), lower, allowance)
+  shifting_settles(before[middle..], after[middle..], points_above(points, cut), upper, allowance)
 }
 
 pub proof fn settling_avoids_overload<n>(
