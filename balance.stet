@@ -1,8 +1,8 @@
 // Where one cut belongs. Shares are compared by cross-multiplying in i128, so nothing is rounded.
 part proofs/balance
 
-import ./space { Cut, Point, Region, Weight }
-import ./weights { max_int }
+import ./space { Cut, Point, Region, Weight, max_int, min_int }
+import ./weights
 
 pub type Capacity = Int where it >= 0
 pub type Percent = Int where it >= 0
@@ -99,15 +99,11 @@ fn is_at_most(amount: i128, percent: Percent, base: i128) -> Bool {
 // Returns the position that divides a region's side by capacity. A side that has
 // any capacity gets some of it, if there's enough to go around. A length of 1 goes to the side with
 // more capacity, or below if they're equal.
-//
-// If a side has no capacity, the cut goes beyond every box. On the region's edge it would leave
-// that side empty only until a rebalance made the region larger.
 pub fn proportional_position<n>(region: Region<n>, axis: Size, capacity: CutCapacity) -> Int {
   require axis < n
   claim divides_by_capacity(region, axis, result, capacity)
 
-  if capacity.below == 0 { return Int.min_value() }
-  if capacity.above == 0 { return Int.max_value() }
+  if far_position(capacity) is some(position) { return position }
   length = space.side_length(region, axis)
   if length <= 0 { return region.low[axis] }
   if length == 1 {
@@ -117,6 +113,11 @@ pub fn proportional_position<n>(region: Region<n>, axis: Size, capacity: CutCapa
   part =
     length.mul_div(capacity.below, i128(capacity.below) + capacity.above, :half_even) else never
   Int(region.low[axis] + max(1, min(part, length - 1)))
+}
+
+// Returns where a cut has to be to shut out its idle side, or none if both sides have capacity.
+fn far_position(capacity: CutCapacity) -> Int? {
+  if capacity.below == 0 { min_int } else if capacity.above == 0 { max_int } else { none }
 }
 
 // The claims above are written in terms of these definitions.

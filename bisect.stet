@@ -11,9 +11,9 @@ import json { Json }
 import ./balance { Allowance }
 import ./reshape
 import ./roster { Member }
-import ./space { Wrapping }
+import ./space { Wrapping, max_int }
 import ./tree { Fork }
-import ./weights { max_int }
+import ./weights
 
 pub type Weight = space.Weight
 pub type Point<n> = space.Point<n>

@@ -3,9 +3,9 @@ part proofs/reshape
 
 import ./balance { Allowance, Capacity, CutCapacity }
 import ./roster { Member }
-import ./space { Point, Region, Weight }
+import ./space { Point, Region, Weight, max_int }
 import ./tree { Fork, Levels }
-import ./weights { max_int }
+import ./weights
 
 // A tree, and who has each of its places.
 pub data Team<n> { forks: List<Fork<n>>, members: List<Member> }
@@ -79,6 +79,8 @@ pub fn join<n>(
     member == members[tree.falls_to(forks, at)] or joiners.has(member)
   }
 
+  // Most calls go down a level. One that cuts a lone host's cell stays on its level, but goes from
+  // no forks to one. A level counts twice, since going down may lead to a lone host again.
   decreases 2 * levels + Int(forks.size == 0)
 
   if joiners.is_empty() {

@@ -26,7 +26,20 @@ pub Point<n> is Coded
 pub Region<n> is Coded
 
 // A plane across one axis. What lies exactly on it counts as above it.
+//
+// A side is idle if its workers have no capacity, and a cut beside one is far: it lies at min_int
+// or max_int, so that no box has anything on the idle side. On the region's edge, it would leave
+// that side empty only until a rebalance made the region larger.
+//
+// A saved layout holds these fields, so a change to them can make users' checkpoints unreadable.
 pub data Cut<n> { axis: Size, position: Int } where axis < n
+
+// The positions of far cuts. The greater is also the limit on a sum of weights or capacities.
+//
+// A `proved require` or a type's claim has to use these, and call no ordinary code, not even
+// Int.max_value(). Otherwise a program that imports the package can't be released.
+pub const min_int = Int.min_value()
+pub const max_int = Int.max_value()
 
 // How two cells have to meet to count as neighbors: across a face, which in two dimensions is a
 // stretch of border, or anywhere at all, even at a corner.
@@ -131,6 +144,11 @@ pub fn Wrapping.joins<n>(self, a: Region<n>, b: Region<n>, axis: Size) -> Bool {
   @wraps[axis]
     and ((a.low[axis] <= low < a.high[axis] and b.low[axis] < high <= b.high[axis])
       or (b.low[axis] <= low < b.high[axis] and a.low[axis] < high <= a.high[axis]))
+}
+
+// High is never below low, though the region may be empty.
+pub spec fn has_ordered_corners<n>(region: Region<n>) -> Bool {
+  every axis in 0..n { region.low[axis] <= region.high[axis] }
 }
 
 // Both corners are within the whole or on its edge, and high is never below low.

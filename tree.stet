@@ -6,15 +6,20 @@
 part proofs/tree
 
 import ./balance { Allowance, Capacity, CutCapacity }
-import ./space { Contact, Cut, Point, Region, Wrapping }
-import ./weights { max_int, min_int }
+import ./space { Contact, Cut, Point, Region, Wrapping, max_int, min_int }
+import ./weights
 
 // A cut, and how many of its subtree's places are below it. In that subtree, the side below has
 // forks[1..middle] and places[..middle], and the side above has the rest of each.
+//
+// A saved layout holds these fields, and the forks in the order above, so a change to either can
+// make users' checkpoints unreadable.
 pub data Fork<n> { cut: Cut<n>, middle: Size } where middle > 0
 
 // A limit on how many cuts deep a tree is. Each walk counts it down, which is how a release knows
 // that the walk fits on the stack.
+//
+// A saved layout holds one, so a narrower range can make users' checkpoints unreadable.
 pub type Levels = Int where 0 <= it <= 64
 
 // Returns log2 of a number of workers, rounded up.
@@ -77,11 +82,9 @@ pub fn fresh_cut<n>(region: Region<n>, points: [Point<n>], capacity: CutCapacity
   require n > 0
   proved require weights.are_in_range(points)
   claim is_fresh(result, region, points, capacity)
-  claim if capacity.below == 0 {
-    result.position == min_int
-  } else {
-    capacity.above > 0 or result.position == max_int
-  }
+
+  // Beside an idle side, the preferred position is the far one, and no other balances better.
+  claim is_far_if_idle(result, capacity)
 
   axis = space.longest_axis(region)
   preferred = balance.proportional_position(region, axis, capacity)
@@ -213,7 +216,7 @@ pub fn cell<n>(forks: [Fork<n>], levels: Levels, region: Region<n>, place: Size)
     region.low[axis] <= result.low[axis] and result.high[axis] <= region.high[axis]
   }
 
-  claim if space.is_part_of(region, region) { space.is_part_of(result, region) }
+  claim if space.has_ordered_corners(region) { space.is_part_of(result, region) }
   claim result == parts(forks, region)[place]
 
   if forks.is_empty() { return region }
@@ -290,6 +293,8 @@ pub fn is_sound<n>(forks: [Fork<n>], levels: Levels, capacities: [Capacity]) -> 
   if levels == 0 or middle > forks.size { return false }
   (lower, upper) = (capacities[..middle], capacities[middle..])
   capacity = cut_capacity(lower, upper)
+
+  // A cut beside an idle side has to be far. If both sides are idle, it shuts out the one below.
   if capacity.below == 0 and cut.position != min_int { return false }
   if capacity.below > 0 and capacity.above == 0 and cut.position != max_int { return false }
   is_sound(forks[1..middle], levels - 1, lower) and is_sound(forks[middle..], levels - 1, upper)
@@ -428,8 +433,13 @@ pub spec fn are_fresh<n>(
     and are_fresh(forks[middle..], region_above, points_above(points, cut), upper)
 }
 
-// Wherever one side of a cut has no capacity, the cut is so far out that nothing falls to that
-// side.
+// If the cut has an idle side, it's so far out that nothing falls to that side.
+spec fn is_far_if_idle<n>(cut: Cut<n>, capacity: CutCapacity) -> Bool {
+  if capacity.below == 0 { return cut.position == min_int }
+  capacity.above > 0 or cut.position == max_int
+}
+
+// Every cut that has an idle side is far, so nothing falls to that side.
 pub spec fn shuts_out_idle<n>(forks: [Fork<n>], capacities: [Capacity]) -> Bool {
   if not is_tree(forks) or capacities.size != forks.size + 1 { return false }
   if forks.size == 0 { return true }

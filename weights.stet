@@ -1,12 +1,7 @@
 // How the weight of some points lies along one axis.
 part proofs/weights
 
-import ./space { Point }
-
-// A `proved require` or a type's claim has to use these, and call no ordinary code, not even
-// Int.max_value(). Otherwise a program that imports the package can't be released.
-pub const min_int = Int.min_value()
-pub const max_int = Int.max_value()
+import ./space { Point, max_int }
 
 const digit_bits = 8
 const bucket_count = 1 << digit_bits

@@ -2,12 +2,12 @@
 // stays short, since a program that imports the package has to find these proofs again.
 part of balance
 
-// If a side has no capacity, a cut that's beyond every point gives it no weight.
+// A far cut gives its idle side no weight.
 pub proof fn far_cut_is_exact<n>(points: [Point<n>], cut: Cut<n>, capacity: CutCapacity) {
   require weights.are_in_range(points)
 
-  spec is_far = (capacity.below == 0 and cut.position == weights.min_int)
-    or (capacity.above == 0 and cut.position == weights.max_int)
+  spec is_far = (capacity.below == 0 and cut.position == min_int)
+    or (capacity.above == 0 and cut.position == max_int)
   claim if is_far { peak_busyness(points, cut.axis, cut.position, capacity) == 0 }
 }
 

@@ -25,7 +25,7 @@ pub proof fn none_to_shut_out<n>(forks: [Fork<n>], capacities: [Capacity]) {
 }
 
 pub proof fn parts_add_up<n>(forks: [Fork<n>], region: Region<n>) {
-  require is_tree(forks), space.is_part_of(region, region)
+  require is_tree(forks), space.has_ordered_corners(region)
   claim parts(forks, region).sum(part => space.volume(part, n)) == space.volume(region, n)
 
   if forks.size == 0 { return }
