@@ -6,6 +6,8 @@ pub module
 // Valid input never ends the caller's program, so every sum and index has to be proved.
 must not panic
 
+part layout/checks, layout/saving, layout/steps, layout/terms
+
 import bytes { Bytes }
 import json { Json }
 import ./balance { Allowance }
@@ -74,50 +76,6 @@ pub type Layout<n> {
   claim tree.shuts_out_idle(@forks, roster.capacities_of(@members))
   claim roster.is_roster(@members, @capacities)
   claim roster.are_places(@places, @members)
-
-// What's written for a layout. It has the cuts and not the cells, since a cut that another has
-// passed shows in no cell. The workers are listed in order of place.
-//
-// Users' checkpoints have these fields, and those of Fork and Cut, so they have to stay readable.
-data SavedLayout<n> {
-  box: Region<n>,
-  capacities: List<Capacity>,
-  forks: List<Fork<n>>,
-  levels: tree.Levels,
-  workers: List<Worker>,
-}
-
-pub SavedLayout<n> is Json, Bytes
-
-pub Layout<n> is StandIn {
-  is_lossless = true
-  rejection = "must be a valid layout"
-
-  fn stand_in(self) -> SavedLayout<n> {
-    claim @is_saved_as(result)
-
-    workers = @members.map(member => member.worker)
-    SavedLayout { box: @box, capacities: @capacities, forks: @forks, levels: @levels, workers }
-  }
-
-  fn from_stand_in(take saved: SavedLayout<n>) -> Layout<n>? {
-    claim terminates
-    claim if result is some(layout) { layout.is_saved_as(saved) }
-    claim every layout: Layout<n> {
-      if layout.is_saved_as(saved) { result == layout }
-    }
-
-    SavedLayout { box, capacities, forks, levels, workers } = take saved
-    if n == 0 or box.is_empty() { return none }
-    check_capacities(capacities) catch _ { return none }
-    if workers.size != forks.size + 1 or levels < tree.levels_for(capacities.size) { return none }
-    members = try roster.of_workers(workers, capacities)
-    proof roster.roster_adds_up(members, capacities)
-    if not tree.is_sound(forks, levels, members.map(member => member.capacity)) { return none }
-    places = roster.places(members, capacities)
-    Layout { box, capacities, forks, levels, members, places }
-  }
-}
 
 // Divides the box among the workers, so that each one's weight follows its capacity.
 pub fn divide<n>(box: Region<n>, points: [Point<n>], capacities: [Capacity]) -> Layout<n>
@@ -389,29 +347,6 @@ pub fn Layout.change_workers<n>(
   migrations
 }
 
-// Returns the layout once the leavers have gone and the joiners have entered, with no cut moved.
-fn Layout.regrouped<n>(self, capacities: [Capacity], points: [Point<n>]) -> Layout<n> {
-  proved require 0 < capacities.sum() <= max_int and weights.are_in_range(points)
-  claim result.is_regrouped(self, capacities, points)
-  claim if capacities == @capacities {
-    reshape.are_pruned(@forks, @members, result.forks, result.members)
-  }
-
-  (placed, joiners) = roster.replace_leavers(@members, @capacities, capacities)
-  kept = reshape.leave(@forks, @levels, placed)
-  hosts = placed.filter(member => member.capacity > 0)
-  prove hosts == roster.active(placed)
-  levels = max(@levels, tree.levels_for(capacities.size))
-  var scratch = copy points
-  proof roster.roster_adds_up(hosts + joiners, capacities)
-  reshape.Team { forks, members } = reshape.join(kept, levels, hosts, joiners, @box, edit scratch)
-  proof roster.roster_in_any_order(members, hosts + joiners, capacities)
-  proof permutation_all(members, hosts + joiners, member => member.capacity > 0)
-  proof tree.none_to_shut_out(forks, roster.capacities_of(members))
-  places = roster.places(members, capacities)
-  Layout { box: @box, capacities, forks, levels, members, places }
-}
-
 // Brings the owners up to date and returns the changes, as rebalance does, but moves no cut. After
 // a new call of divide, this says how to get there from the old layout.
 pub fn Layout.reassign<n>(self, points: [Point<n>], edit owners: [Worker]) -> List<Migration>
@@ -435,153 +370,4 @@ pub fn Layout.reassign<n>(self, points: [Point<n>], edit owners: [Worker]) -> Li
   if owners.size != points.size { fail :wrong_owner_count }
   check_points(@box, points)
   @migrate(points, edit owners)
-}
-
-fn Layout.migrate<n>(self, points: [Point<n>], edit owners: [Worker]) -> List<Migration> {
-  require owners.size == points.size
-  claim every index, point in points {
-    owners[index] == @members[tree.falls_to(@forks, point.at)].worker
-  }
-
-  claim are_the_changes(result, old owners, owners)
-
-  var migrations = List<Migration>()
-  for index, point in points {
-    owner = @members[tree.place_at(@forks, point.at)].worker
-    if owner != owners[index] {
-      migrations.push(Migration { point: index, from: owners[index], to: owner })
-      owners[index] = owner
-    }
-  }
-
-  migrations
-}
-
-fn check_capacities(capacities: [Capacity]) fails Problem {
-  claim succeeds == (0 < capacities.sum() <= Int.max_value())
-  claim if succeeds { capacities.size > 0 }
-
-  var total = 0
-  for capacity in capacities {
-    total = total.checked_add(capacity) else fail :too_much_capacity
-  }
-
-  if total == 0 { fail :no_capacity }
-}
-
-fn check_points<n>(box: Region<n>, points: [Point<n>]) fails Problem {
-  claim succeeds == are_acceptable(box, points)
-  claim if fails problem { is_wrong_with(problem, box, points) }
-
-  var total = 0
-  for index, point in points {
-    if not box.contains(point.at) { fail :outside_box(index) }
-    total = total.checked_add(point.weight) else fail :too_much_weight
-  }
-}
-
-// The claims above are written in terms of these definitions, which are never compiled.
-
-pub spec fn are_acceptable<n>(box: Region<n>, points: [Point<n>]) -> Bool {
-  (every point in points { box.contains(point.at) })
-    and points.sum(point => point.weight) <= Int.max_value()
-}
-
-// The points really have this problem. If it names one, that's the first outside the box.
-pub spec fn is_wrong_with<n>(problem: Problem, box: Region<n>, points: [Point<n>]) -> Bool {
-  match problem {
-    :outside_box(index) => index < points.size
-      and not box.contains(points[index].at)
-      and every earlier in 0..index { box.contains(points[earlier].at) }
-    :too_much_weight => points.sum(point => point.weight) > Int.max_value()
-    else => false
-  }
-}
-
-// The cell that the cuts give a worker. One that has no place gets just a corner of the box.
-spec fn Layout.part_of<n>(self, worker: Int) -> Region<n> {
-  require 0 <= worker < @places.size
-
-  place = @places[worker] else return Region { low: @box.low, high: @box.low }
-  tree.parts(@forks, @box)[place]
-}
-
-spec fn Layout.is_saved_as<n>(self, saved: SavedLayout<n>) -> Bool {
-  saved.box == @box
-    and saved.capacities == @capacities
-    and saved.forks == @forks
-    and saved.levels == @levels
-    and saved.workers == roster.workers_of(@members)
-}
-
-// What the cuts are held to, or none if the points weigh too much to be accepted.
-spec fn Layout.allowance<n>(self, points: [Point<n>], tolerance: Percent) -> Allowance? {
-  weight = weights.total_weight(points)
-  if weight > max_int { return none }
-  Allowance { tolerance, weight, capacity: @capacities.sum() }
-}
-
-// Every cut has followed the rule for rebalancing, and each worker has kept its place.
-spec fn Layout.is_rebalanced<n>(
-  self,
-  before: Layout<n>,
-  points: [Point<n>],
-  tolerance: Percent,
-) -> Bool {
-  @box == before.box
-    and @members == before.members
-    and @levels == before.levels
-    and before.allowance(points, tolerance) is some(allowance)
-    and tree.are_shifted(before.forks, @forks, points, roster.capacities_of(@members), allowance)
-}
-
-spec fn Layout.is_settled<n>(self, points: [Point<n>], tolerance: Percent) -> Bool {
-  @allowance(points, tolerance) is some(allowance)
-    and tree.are_settled(@forks, points, roster.capacities_of(@members), allowance)
-}
-
-spec fn Layout.avoids_overload<n>(self, points: [Point<n>], tolerance: Percent) -> Bool {
-  @allowance(points, tolerance) is some(allowance)
-    and tree.avoids_overload(@forks, points, roster.capacities_of(@members), allowance)
-}
-
-// A worker that stays active has only lost positions to joiners. Every cut is either an old one
-// that hasn't moved, or a fresh one between a host and a joiner.
-spec fn Layout.is_regrouped<n>(
-  self,
-  before: Layout<n>,
-  capacities: [Capacity],
-  points: [Point<n>],
-) -> Bool {
-  @box == before.box
-    and @capacities == capacities
-    and @levels == max(before.levels, tree.log2_up(capacities.size))
-    and (every at: [Int; n] {
-      if before.owner(at) is some(from)
-          and @owner(at) is some(to)
-          and roster.stays(from, before.capacities, capacities) {
-        to == from or roster.joins(to, before.capacities, capacities)
-      }
-    })
-    and reshape.are_reshaped(before.forks, @forks, @members, @box, points)
-}
-
-pub spec fn Layout.are_owners<n>(self, owners: [Worker], points: [Point<n>]) -> Bool {
-  owners.size == points.size and every index, point in points { @owner(point.at) == owners[index] }
-}
-
-// Each migration is a real change of owner, they're in order with none repeated, and none is
-// missing.
-pub spec fn are_the_changes(migrations: [Migration], before: [Worker], after: [Worker]) -> Bool {
-  before.size == after.size
-    and (every move in migrations {
-      move.point < before.size
-        and move.from == before[move.point]
-        and move.to == after[move.point]
-        and move.from != move.to
-    })
-    and (every i in 1..migrations.size { migrations[i - 1].point < migrations[i].point })
-    and every point in 0..before.size {
-      before[point] == after[point] or any move in migrations { move.point == point }
-    }
 }

@@ -1,0 +1,45 @@
+// The private steps of the calls that update a layout or its owners. Their input has been checked.
+part of bisect
+
+// Returns the layout once the leavers have gone and the joiners have entered, with no cut moved.
+fn Layout.regrouped<n>(self, capacities: [Capacity], points: [Point<n>]) -> Layout<n> {
+  proved require 0 < capacities.sum() <= max_int and weights.are_in_range(points)
+  claim result.is_regrouped(self, capacities, points)
+  claim if capacities == @capacities {
+    reshape.are_pruned(@forks, @members, result.forks, result.members)
+  }
+
+  (placed, joiners) = roster.replace_leavers(@members, @capacities, capacities)
+  kept = reshape.leave(@forks, @levels, placed)
+  hosts = placed.filter(member => member.capacity > 0)
+  prove hosts == roster.active(placed)
+  levels = max(@levels, tree.levels_for(capacities.size))
+  var scratch = copy points
+  proof roster.roster_adds_up(hosts + joiners, capacities)
+  reshape.Team { forks, members } = reshape.join(kept, levels, hosts, joiners, @box, edit scratch)
+  proof roster.roster_in_any_order(members, hosts + joiners, capacities)
+  proof permutation_all(members, hosts + joiners, member => member.capacity > 0)
+  proof tree.none_to_shut_out(forks, roster.capacities_of(members))
+  places = roster.places(members, capacities)
+  Layout { box: @box, capacities, forks, levels, members, places }
+}
+
+fn Layout.migrate<n>(self, points: [Point<n>], edit owners: [Worker]) -> List<Migration> {
+  require owners.size == points.size
+  claim every index, point in points {
+    owners[index] == @members[tree.falls_to(@forks, point.at)].worker
+  }
+
+  claim are_the_changes(result, old owners, owners)
+
+  var migrations = List<Migration>()
+  for index, point in points {
+    owner = @members[tree.place_at(@forks, point.at)].worker
+    if owner != owners[index] {
+      migrations.push(Migration { point: index, from: owners[index], to: owner })
+      owners[index] = owner
+    }
+  }
+
+  migrations
+}
