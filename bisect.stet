@@ -86,14 +86,7 @@ pub fn divide<n>(box: Region<n>, points: [Point<n>], capacities: [Capacity]) -> 
     == (not box.is_empty()
       and 0 < capacities.sum() <= Int.max_value()
       and are_acceptable(box, points))
-  claim if fails problem {
-    match problem {
-      :empty_box => box.is_empty()
-      :no_capacity => capacities.sum() == 0
-      :too_much_capacity => capacities.sum() > Int.max_value()
-      else => is_wrong_with(problem, box, points)
-    }
-  }
+  claim if fails problem { is_true_of(problem, box, capacities, points, none) }
 
   claim if succeeds { result.box == box and result.capacities == capacities }
   claim if succeeds { tree.are_fresh(result.forks, box, points, capacities) }
@@ -235,19 +228,11 @@ pub fn Layout.rebalance<n>(
   claim if succeeds { @is_settled(points, tolerance) }
   claim if (old self).is_settled(points, tolerance) { self == old self }
 
-  claim if fails problem {
-    if problem is :wrong_owner_count {
-      owners.size != points.size
-    } else {
-      is_wrong_with(problem, @box, points)
-    }
-  }
-
+  claim if fails problem { is_true_of(problem, @box, @capacities, points, owners.size) }
   claim if fails { self == old self and owners == old owners }
   claim @box == old @box and @capacities == old @capacities
 
-  if owners.size != points.size { fail :wrong_owner_count }
-  check_points(@box, points)
+  check_owned_points(@box, points, owners)
   var scratch = copy points
   proof roster.roster_adds_up(@members, @capacities)
   allowance = Allowance { tolerance, weight: weights.add_up(points), capacity: @capacities.sum() }
@@ -279,15 +264,7 @@ pub fn Layout.change_workers<n>(
     @are_owners(owners, points) and are_the_changes(result, old owners, owners)
   }
 
-  claim if fails problem {
-    match problem {
-      :no_capacity => capacities.sum() == 0
-      :too_much_capacity => capacities.sum() > Int.max_value()
-      :wrong_owner_count => owners.size != points.size
-      else => is_wrong_with(problem, @box, points)
-    }
-  }
-
+  claim if fails problem { is_true_of(problem, @box, capacities, points, owners.size) }
   claim if fails { self == old self and owners == old owners }
   claim @box == old @box
 
@@ -315,8 +292,7 @@ pub fn Layout.change_workers<n>(
   claim if succeeds { @levels == max(old @levels, tree.log2_up(capacities.size)) }
 
   check_capacities(capacities)
-  if owners.size != points.size { fail :wrong_owner_count }
-  check_points(@box, points)
+  check_owned_points(@box, points, owners)
   self = @regrouped(capacities, points)
   spec regrouped = self
   migrations = @rebalance(points, edit owners, tolerance)
@@ -357,17 +333,9 @@ pub fn Layout.reassign<n>(self, points: [Point<n>], edit owners: [Worker]) -> Li
     @are_owners(owners, points) and are_the_changes(result, old owners, owners)
   }
 
-  claim if fails problem {
-    if problem is :wrong_owner_count {
-      owners.size != points.size
-    } else {
-      is_wrong_with(problem, @box, points)
-    }
-  }
-
+  claim if fails problem { is_true_of(problem, @box, @capacities, points, owners.size) }
   claim if fails { owners == old owners }
 
-  if owners.size != points.size { fail :wrong_owner_count }
-  check_points(@box, points)
+  check_owned_points(@box, points, owners)
   @migrate(points, edit owners)
 }

@@ -23,3 +23,10 @@ fn check_points<n>(box: Region<n>, points: [Point<n>]) fails Problem {
     total = total.checked_add(point.weight) else fail :too_much_weight
   }
 }
+
+fn check_owned_points<n>(box: Region<n>, points: [Point<n>], owners: [Worker]) fails Problem {
+  claim succeeds == (owners.size == points.size and are_acceptable(box, points))
+
+  if owners.size != points.size { fail :wrong_owner_count }
+  check_points(box, points)
+}

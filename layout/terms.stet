@@ -6,6 +6,23 @@ pub spec fn are_acceptable<n>(box: Region<n>, points: [Point<n>]) -> Bool {
     and points.sum(point => point.weight) <= Int.max_value()
 }
 
+// A call's input really has this problem. The count is none if the call takes no owners.
+spec fn is_true_of<n>(
+  problem: Problem,
+  box: Region<n>,
+  capacities: [Capacity],
+  points: [Point<n>],
+  owner_count: Int?,
+) -> Bool {
+  match problem {
+    :empty_box => box.is_empty()
+    :no_capacity => capacities.sum() == 0
+    :too_much_capacity => capacities.sum() > Int.max_value()
+    :too_much_weight | :outside_box(_) => is_wrong_with(problem, box, points)
+    :wrong_owner_count => owner_count is some(count) and count != points.size
+  }
+}
+
 // The points really have this problem. If it names one, that's the first outside the box.
 pub spec fn is_wrong_with<n>(problem: Problem, box: Region<n>, points: [Point<n>]) -> Bool {
   match problem {
