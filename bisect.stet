@@ -6,7 +6,7 @@ pub module
 // Valid input never ends the caller's program, so every sum and index has to be proved.
 must not panic
 
-part layout/checks, layout/saving, layout/steps, layout/terms
+part layout/checks, layout/saving, layout/steps, layout/terms, proofs/bisect
 
 import bytes { Bytes }
 import json { Json }
@@ -233,13 +233,7 @@ pub fn Layout.rebalance<n>(
   claim @box == old @box and @capacities == old @capacities
 
   check_owned_points(@box, points, owners)
-  var scratch = copy points
-  proof roster.roster_adds_up(@members, @capacities)
-  allowance = Allowance { tolerance, weight: weights.add_up(points), capacity: @capacities.sum() }
-  tree.shift(edit @forks, @levels, edit scratch, @members.map(member => member.capacity), allowance)
-  spec by_place = roster.capacities_of(@members)
-  proof tree.shifting_settles(old @forks, @forks, points, by_place, allowance)
-  proof tree.settling_avoids_overload(@forks, points, by_place, allowance)
+  @shift_cuts(points, tolerance)
   @migrate(points, edit owners)
 }
 
@@ -295,32 +289,9 @@ pub fn Layout.change_workers<n>(
   check_owned_points(@box, points, owners)
   self = @regrouped(capacities, points)
   spec regrouped = self
-  migrations = @rebalance(points, edit owners, tolerance)
-
-  // With the same capacities, only idle workers have gone, and they had no say in a rebalance.
-  prove every other: Layout<n> {
-    every at: [Int; n] {
-      if capacities == old @capacities
-          and other.is_rebalanced(old self, points, tolerance)
-          and @box.contains(at) {
-        @owner(at) == other.owner(at)
-      }
-    }
-  } by {
-    reshape.pruned_shifts_alike(
-      old @forks,
-      other.forks,
-      old @members,
-      regrouped.forks,
-      @forks,
-      @members,
-      points,
-      @allowance(points, tolerance) else never,
-      at,
-    )
-  }
-
-  migrations
+  @shift_cuts(points, tolerance)
+  proof pruning_changes_no_owner(old self, regrouped, self, points, tolerance)
+  @migrate(points, edit owners)
 }
 
 // Brings the owners up to date and returns the changes, as rebalance does, but moves no cut. After

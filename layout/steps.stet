@@ -24,6 +24,23 @@ fn Layout.regrouped<n>(self, capacities: [Capacity], points: [Point<n>]) -> Layo
   Layout { box: @box, capacities, forks, levels, members, places }
 }
 
+// Moves the cuts that the points have put out of balance.
+fn Layout.shift_cuts<n>(edit self, points: [Point<n>], tolerance: Percent) {
+  proved require weights.are_in_range(points)
+  claim @is_rebalanced(old self, points, tolerance) and @capacities == old @capacities
+  claim @is_settled(points, tolerance) and @avoids_overload(points, tolerance)
+  claim if (old self).is_settled(points, tolerance) { self == old self }
+
+  var scratch = copy points
+  proof roster.roster_adds_up(@members, @capacities)
+  allowance = Allowance { tolerance, weight: weights.add_up(points), capacity: @capacities.sum() }
+  tree.shift(edit @forks, @levels, edit scratch, @members.map(member => member.capacity), allowance)
+  spec by_place = roster.capacities_of(@members)
+  proof tree.shifting_settles(old @forks, @forks, points, by_place, allowance)
+  proof tree.settling_avoids_overload(@forks, points, by_place, allowance)
+}
+
+// Brings the owners up to date, and returns the changes.
 fn Layout.migrate<n>(self, points: [Point<n>], edit owners: [Worker]) -> List<Migration> {
   require owners.size == points.size
   claim every index, point in points {
