@@ -96,8 +96,8 @@ fn is_at_most(amount: i128, percent: Percent, base: i128) -> Bool {
   amount <= most or amount - most <= rest * percent / 100
 }
 
-// Returns the position that divides a region's side by capacity. A side that has
-// any capacity gets some of it, if there's enough to go around. A length of 1 goes to the side with
+// Returns the position that divides a region's length by capacity. A side of the cut that has any
+// capacity gets some of it, if there's enough to go around. A length of 1 goes to the side with
 // more capacity, or below if they're equal.
 pub fn proportional_position<n>(region: Region<n>, axis: Size, capacity: CutCapacity) -> Int {
   require axis < n

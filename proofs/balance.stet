@@ -11,6 +11,8 @@ pub proof fn far_cut_is_exact<n>(points: [Point<n>], cut: Cut<n>, capacity: CutC
   claim if is_far { peak_busyness(points, cut.axis, cut.position, capacity) == 0 }
 }
 
+// A best cut overloads no side needlessly: it's within every tolerance that any cut on its axis is.
+// The tolerance isn't defined by busyness, so this would catch a mistake in that.
 pub proof fn best_is_least_over<n>(
   points: [Point<n>],
   cut: Cut<n>,
